@@ -3,7 +3,7 @@
 //
 // It's a weight-balanced tree, since the sizes that find a position can then keep the balance too.
 
-internal type Sequence<T: Owned + Copy> { root: Tree<T> = none }
+internal type Sequence<T: Owned + Copy> { root: Tree<T> }
 
 type Tree<T: Owned + Copy> = Frozen<Node<T>>?
 
@@ -13,6 +13,12 @@ type Node<T: Owned + Copy> { left: Tree<T>, item: T, right: Tree<T>, size: Size 
 
 // The items in order, which is what the claims are about.
 internal spec fn Sequence.items(self) -> [T] { items_of(@root) }
+
+internal fn Sequence.new() -> Sequence<T> {
+  claim result.items().is_empty()
+
+  Sequence { root: none }
+}
 
 internal fn Sequence.size(self) -> Size {
   claim result == @items().size

@@ -2,7 +2,7 @@
 type Step = insert(u8) | remove(u8)
 
 test "every copy keeps the items that a plain list had then" (steps: List<Step>) {
-  var sequence = Sequence<Int> {}, plain = List<Int>()
+  var sequence = Sequence<Int>.new(), plain = List<Int>()
   var copies = List<(Sequence<Int>, List<Int>)>()
   for item, step in steps {
     match step {
@@ -28,7 +28,7 @@ test "every copy keeps the items that a plain list had then" (steps: List<Step>)
 }
 
 fn counting_to(size: Size) -> Sequence<Int> {
-  var sequence = Sequence<Int> {}
+  var sequence = Sequence<Int>.new()
   for item in 0..size { sequence.insert(item, item) }
   sequence
 }

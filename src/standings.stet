@@ -1,0 +1,156 @@
+// The order of the keys at one moment, and their ranks. Copies share their structure.
+
+import ./rules { Order, Ties }
+import ./sequence { Sequence }
+
+// Stands for a key. Keys are numbered in the order that they first got a score.
+internal type Id = Size
+
+// A key's score, and the moment from which it has held that score without a break.
+internal data Held<S: Owned + Copy + Ordered> { id: Id, score: S, since: Moment }
+
+// Each edit copies many nodes, so they point to what's held rather than containing it.
+internal type Entry<S: Owned + Copy + Ordered> = Frozen<Held<S>>
+
+internal type Standings<S: Owned + Copy + Ordered> {
+  internal readonly order: Order,
+  internal readonly ties: Ties,
+  internal readonly entries: Sequence<Entry<S>>,
+  // One entry for each distinct score. Only its score counts, since its key may have moved on.
+  // Dense ranks need these, and under the other tie rules there are none.
+  levels: Sequence<Entry<S>>,
+}
+  claim is_sorted(@order, @entries.items())
+  claim if @ties == :dense { are_levels_of(@order, @levels.items(), @entries.items()) }
+
+internal fn Standings.new(order: Order, ties: Ties) -> Standings<S> {
+  claim result.order == order and result.ties == ties and result.entries.items().is_empty()
+
+  Standings { order, ties, entries: Sequence.new(), levels: Sequence.new() }
+}
+
+internal fn Standings.add(edit self, entry: Entry<S>) {
+  proved require not @entries.items().has(entry)
+  claim @order == old @order and @ties == old @ties
+  claim every other: Entry<S> {
+    @entries.items().has(other) == (other == entry or (old self).entries.items().has(other))
+  }
+
+  if @ties == :dense and not has_score(@order, @entries, entry.score) {
+    @levels.insert(count_better(@order, @levels, entry.score), entry)
+  }
+
+  @entries.insert(count_before(@order, @entries, entry), entry)
+}
+
+internal fn Standings.remove(edit self, entry: Entry<S>) {
+  proved require @entries.items().has(entry)
+  claim @order == old @order and @ties == old @ties
+  claim every other: Entry<S> {
+    @entries.items().has(other) == (other != entry and (old self).entries.items().has(other))
+  }
+
+  @entries.remove(count_before(@order, @entries, entry))
+  if @ties == :dense and not has_score(@order, @entries, entry.score) {
+    @levels.remove(count_better(@order, @levels, entry.score))
+  }
+}
+
+// What each tie rule means, said by counting.
+internal spec fn Standings.counted_rank(self, entry: Entry<S>) -> Int {
+  all = @entries.items()
+  match @ties {
+    :competition => 1 + all.count(other => @order.beats(other.score, entry.score))
+    :modified_competition => all.count(other => not @order.beats(entry.score, other.score))
+    :dense => 1 + @levels.items().count(level => @order.beats(level.score, entry.score))
+    :first_to_score => 1 + all.count(other => precedes(@order, other, entry))
+  }
+}
+
+// Returns the rank of one of the entries.
+internal fn Standings.rank_of(self, entry: Entry<S>) -> Int {
+  claim result == @counted_rank(entry)
+
+  match @ties {
+    :competition => 1 + count_better(@order, @entries, entry.score)
+    :modified_competition => count_as_good(@order, @entries, entry.score)
+    :dense => 1 + count_better(@order, @levels, entry.score)
+    :first_to_score => 1 + count_before(@order, @entries, entry)
+  }
+}
+
+// The order in which entries are listed, under every tie rule.
+internal fn precedes<S: Owned + Copy + Ordered>(order: Order, a: Entry<S>, b: Entry<S>) -> Bool {
+  if a.score == b.score { (a.since, a.id) < (b.since, b.id) } else { order.beats(a.score, b.score) }
+}
+
+internal spec fn is_sorted<S: Owned + Copy + Ordered>(order: Order, entries: [Entry<S>]) -> Bool {
+  every j in 0..entries.size {
+    every i in 0..j { precedes(order, entries[i], entries[j]) }
+  }
+}
+
+// Whether the levels have each of the entries' scores once, best first, and no other score.
+spec fn are_levels_of<S: Owned + Copy + Ordered>(
+  order: Order,
+  levels: [Entry<S>],
+  entries: [Entry<S>],
+) -> Bool {
+  (every j in 0..levels.size {
+    every i in 0..j { order.beats(levels[i].score, levels[j].score) }
+  })
+    and (every entry in entries {
+      any level in levels { level.score == entry.score }
+    })
+    and (every level in levels {
+      any entry in entries { level.score == entry.score }
+    })
+}
+
+fn count_before<S: Owned + Copy + Ordered>(
+  order: Order,
+  sorted: Sequence<Entry<S>>,
+  entry: Entry<S>,
+) -> Size {
+  proved require is_sorted(order, sorted.items())
+  claim result == sorted.items().count(other => precedes(order, other, entry))
+  claim every i, other in sorted.items() { (i < result) == precedes(order, other, entry) }
+
+  sorted.count_leading(other => precedes(order, other, entry))
+}
+
+fn count_better<S: Owned + Copy + Ordered>(
+  order: Order,
+  sorted: Sequence<Entry<S>>,
+  score: S,
+) -> Size {
+  proved require is_sorted(order, sorted.items())
+  claim result == sorted.items().count(other => order.beats(other.score, score))
+  claim every i, other in sorted.items() { (i < result) == order.beats(other.score, score) }
+
+  sorted.count_leading(other => order.beats(other.score, score))
+}
+
+fn count_as_good<S: Owned + Copy + Ordered>(
+  order: Order,
+  sorted: Sequence<Entry<S>>,
+  score: S,
+) -> Size {
+  proved require is_sorted(order, sorted.items())
+  claim result == sorted.items().count(other => not order.beats(score, other.score))
+  claim every i, other in sorted.items() { (i < result) == not order.beats(score, other.score) }
+
+  sorted.count_leading(other => not order.beats(score, other.score))
+}
+
+fn has_score<S: Owned + Copy + Ordered>(
+  order: Order,
+  sorted: Sequence<Entry<S>>,
+  score: S,
+) -> Bool {
+  proved require is_sorted(order, sorted.items())
+  claim result == any entry in sorted.items() { entry.score == score }
+
+  position = count_better(order, sorted, score)
+  position < sorted.size() and sorted.item_at(position).score == score
+}
