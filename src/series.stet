@@ -1,0 +1,52 @@
+// A value that changes over time, and can be read as it was at any moment.
+
+// The value from `since` until the next step.
+internal data Step<T: Owned> { since: Moment, value: T }
+
+internal type Series<T: Owned> { initial: T, internal readonly steps: List<Step<T>> }
+  claim every j in 0..@steps.size {
+    every i in 0..j { @steps[i].since < @steps[j].since }
+  }
+
+internal fn Series.new(take initial: T) -> Series<T> {
+  claim result.steps.is_empty()
+  claim every time: Moment { identical(result.at(time), old initial) }
+
+  Series { initial, steps: [] }
+}
+
+// Counts the steps that have taken effect by a moment, including one at that very moment.
+internal fn Series.steps_by(self, time: Moment) -> Size {
+  claim result <= @steps.size
+  claim every i, step in @steps { (i < result) == (step.since <= time) }
+
+  if @is_settled_by(time) { return @steps.size }
+  @steps.partition_point(step => step.since <= time)
+}
+
+// Whether there's no step after this moment.
+internal fn Series.is_settled_by(self, time: Moment) -> Bool {
+  last = @steps.last() else return true
+  last.since <= time
+}
+
+internal fn Series.at(self, time: Moment) -> read T {
+  count = @steps_by(time)
+  if count == 0 { @initial } else { @steps[count - 1].value }
+}
+
+// Sets the value from a moment on. A value that was set at that same moment leaves no trace.
+internal fn Series.set(edit self, since: Moment, take value: T) {
+  proved require @is_settled_by(since)
+  claim @is_settled_by(since)
+  claim every time: Moment {
+    if time < since {
+      identical(@at(time), (old self).at(time))
+    } else {
+      identical(@at(time), old value)
+    }
+  }
+
+  if @steps.last()?.since == since { _ = @steps.pop() }
+  @steps.push(Step { since, value })
+}

@@ -1,0 +1,15 @@
+fn second(n: Int) -> Moment { Moment.from_seconds(n) }
+
+test "a value holds from its own moment until the next one" {
+  var series = Series<Int>.new(0)
+  series.set(second(1), 10)
+  series.set(second(3), 30)
+  expect List.filled_by(5, n => series.at(second(n))) == [0, 10, 10, 30, 30]
+}
+
+test "a value that's replaced at the same moment leaves no trace" {
+  var series = Series<Int>.new(0)
+  series.set(second(1), 10)
+  series.set(second(1), 11)
+  expect series.steps == [Step { since: second(1), value: 11 }]
+}
