@@ -3,7 +3,7 @@
 //
 // It's a weight-balanced tree, since the sizes that find a position can then keep the balance too.
 
-internal type Sequence<T: Owned + Copy> { root: Tree<T> }
+pub type Sequence<T: Owned + Copy> { root: Tree<T> }
 
 type Tree<T: Owned + Copy> = Frozen<Node<T>>?
 
@@ -12,21 +12,21 @@ type Node<T: Owned + Copy> { left: Tree<T>, item: T, right: Tree<T>, size: Size 
   claim is_balanced(size_of(@left), size_of(@right))
 
 // The items in order, which is what the claims are about.
-internal spec fn Sequence.items(self) -> [T] { items_of(@root) }
+pub spec fn Sequence.items(self) -> [T] { items_of(@root) }
 
-internal fn Sequence.new() -> Sequence<T> {
+pub fn Sequence.new() -> Sequence<T> {
   claim result.items().is_empty()
 
   Sequence { root: none }
 }
 
-internal fn Sequence.size(self) -> Size {
+pub fn Sequence.size(self) -> Size {
   claim result == @items().size
 
   size_of(@root)
 }
 
-internal fn Sequence.item_at(self, position: Int) -> T {
+pub fn Sequence.item_at(self, position: Int) -> T {
   require 0 <= position < @size()
   claim identical(result, @items()[position])
 
@@ -34,7 +34,7 @@ internal fn Sequence.item_at(self, position: Int) -> T {
 }
 
 // Returns the items from position `from` up to, but not including, `until`.
-internal fn Sequence.slice(self, from: Int, until: Int) -> List<T> {
+pub fn Sequence.slice(self, from: Int, until: Int) -> List<T> {
   require 0 <= from <= until <= @size()
   claim identical(result, @items()[from..until])
 
@@ -44,7 +44,7 @@ internal fn Sequence.slice(self, from: Int, until: Int) -> List<T> {
 }
 
 // Counts the items that pass a test, by binary search. They have to come before all that fail it.
-internal fn Sequence.count_leading(self, passes: pure fn(T) -> Bool) -> Size {
+pub fn Sequence.count_leading(self, passes: pure fn(T) -> Bool) -> Size {
   claim result <= @items().size
   claim result == 0 or passes(@items()[result - 1])
   claim result == @items().size or not passes(@items()[result])
@@ -52,7 +52,7 @@ internal fn Sequence.count_leading(self, passes: pure fn(T) -> Bool) -> Size {
   count_leading_in(@root, passes)
 }
 
-internal fn Sequence.insert(edit self, position: Int, take item: T) {
+pub fn Sequence.insert(edit self, position: Int, take item: T) {
   require 0 <= position <= @size()
   claim identical(
     @items(),
@@ -62,7 +62,7 @@ internal fn Sequence.insert(edit self, position: Int, take item: T) {
   @root = inserted(@root, position, item)
 }
 
-internal fn Sequence.remove(edit self, position: Int) {
+pub fn Sequence.remove(edit self, position: Int) {
   require 0 <= position < @size()
   claim identical(@items(), (old self).items().without(position))
 

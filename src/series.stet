@@ -1,14 +1,14 @@
 // A value that changes over time, and can be read as it was at any moment.
 
 // The value from `since` until the next step.
-internal data Step<T: Owned> { since: Moment, value: T }
+pub data Step<T: Owned> { since: Moment, value: T }
 
-internal type Series<T: Owned> { initial: T, internal readonly steps: List<Step<T>> }
+pub type Series<T: Owned> { pub readonly initial: T, internal readonly steps: List<Step<T>> }
   claim every j in 0..@steps.size {
     every i in 0..j { @steps[i].since < @steps[j].since }
   }
 
-internal fn Series.new(take initial: T) -> Series<T> {
+pub fn Series.new(take initial: T) -> Series<T> {
   claim result.steps.is_empty()
   claim every time: Moment { identical(result.at(time), old initial) }
 
@@ -16,7 +16,7 @@ internal fn Series.new(take initial: T) -> Series<T> {
 }
 
 // Counts the steps that have taken effect by a moment, including one at that very moment.
-internal fn Series.steps_by(self, time: Moment) -> Size {
+pub fn Series.steps_by(self, time: Moment) -> Size {
   claim result <= @steps.size
   claim every i, step in @steps { (i < result) == (step.since <= time) }
 
@@ -25,18 +25,28 @@ internal fn Series.steps_by(self, time: Moment) -> Size {
 }
 
 // Whether there's no step after this moment.
-internal fn Series.is_settled_by(self, time: Moment) -> Bool {
+pub fn Series.is_settled_by(self, time: Moment) -> Bool {
   last = @steps.last() else return true
   last.since <= time
 }
 
-internal fn Series.at(self, time: Moment) -> read T {
-  count = @steps_by(time)
+pub fn Series.at(self, time: Moment) -> read T { @after_steps(@steps_by(time)) }
+
+// Returns the value that held until this moment, whatever was set at it.
+pub fn Series.just_before(self, time: Moment) -> read T {
+  claim identical(result, if time - 1us < time { @at(time - 1us) } else { @initial })
+
+  var count = @steps_by(time)
+  if count > 0 and @steps[count - 1].since == time { count -= 1 }
+  @after_steps(count)
+}
+
+fn Series.after_steps(self, count: Int) -> read T {
   if count == 0 { @initial } else { @steps[count - 1].value }
 }
 
 // Sets the value from a moment on. A value that was set at that same moment leaves no trace.
-internal fn Series.set(edit self, since: Moment, take value: T) {
+pub fn Series.set(edit self, since: Moment, take value: T) {
   proved require @is_settled_by(since)
   claim @is_settled_by(since)
   claim every time: Moment {

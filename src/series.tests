@@ -5,6 +5,7 @@ test "a value holds from its own moment until the next one" {
   series.set(second(1), 10)
   series.set(second(3), 30)
   expect List.filled_by(5, n => series.at(second(n))) == [0, 10, 10, 30, 30]
+  expect List.filled_by(5, n => series.just_before(second(n))) == [0, 0, 10, 10, 30]
 }
 
 test "a value that's replaced at the same moment leaves no trace" {

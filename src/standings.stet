@@ -4,18 +4,18 @@ import ./rules { Order, Ties }
 import ./sequence { Sequence }
 
 // Stands for a key. Keys are numbered in the order that they first got a score.
-internal type Id = Size
+pub type Id = Size
 
 // A key's score, and the moment from which it has held that score without a break.
-internal data Held<S: Owned + Copy + Ordered> { id: Id, score: S, since: Moment }
+pub data Held<S: Owned + Copy + Ordered> { id: Id, score: S, since: Moment }
 
 // Each edit copies many nodes, so they point to what's held rather than containing it.
-internal type Entry<S: Owned + Copy + Ordered> = Frozen<Held<S>>
+pub type Entry<S: Owned + Copy + Ordered> = Frozen<Held<S>>
 
-internal type Standings<S: Owned + Copy + Ordered> {
-  internal readonly order: Order,
-  internal readonly ties: Ties,
-  internal readonly entries: Sequence<Entry<S>>,
+pub type Standings<S: Owned + Copy + Ordered> {
+  pub readonly order: Order,
+  pub readonly ties: Ties,
+  pub readonly entries: Sequence<Entry<S>>,
   // One entry for each distinct score. Only its score counts, since its key may have moved on.
   // Dense ranks need these, and under the other tie rules there are none.
   levels: Sequence<Entry<S>>,
@@ -23,13 +23,13 @@ internal type Standings<S: Owned + Copy + Ordered> {
   claim is_sorted(@order, @entries.items())
   claim if @ties == :dense { are_levels_of(@order, @levels.items(), @entries.items()) }
 
-internal fn Standings.new(order: Order, ties: Ties) -> Standings<S> {
+pub fn Standings.new(order: Order, ties: Ties) -> Standings<S> {
   claim result.order == order and result.ties == ties and result.entries.items().is_empty()
 
   Standings { order, ties, entries: Sequence.new(), levels: Sequence.new() }
 }
 
-internal fn Standings.add(edit self, entry: Entry<S>) {
+pub fn Standings.add(edit self, entry: Entry<S>) {
   proved require not @entries.items().has(entry)
   claim @order == old @order and @ties == old @ties
   claim every other: Entry<S> {
@@ -43,7 +43,7 @@ internal fn Standings.add(edit self, entry: Entry<S>) {
   @entries.insert(count_before(@order, @entries, entry), entry)
 }
 
-internal fn Standings.remove(edit self, entry: Entry<S>) {
+pub fn Standings.remove(edit self, entry: Entry<S>) {
   proved require @entries.items().has(entry)
   claim @order == old @order and @ties == old @ties
   claim every other: Entry<S> {
@@ -56,8 +56,12 @@ internal fn Standings.remove(edit self, entry: Entry<S>) {
   }
 }
 
+pub spec fn Standings.has_rules(self, order: Order, ties: Ties) -> Bool {
+  @order == order and @ties == ties
+}
+
 // What each tie rule means, said by counting.
-internal spec fn Standings.counted_rank(self, entry: Entry<S>) -> Int {
+pub spec fn Standings.counted_rank(self, entry: Entry<S>) -> Int {
   all = @entries.items()
   match @ties {
     :competition => 1 + all.count(other => @order.beats(other.score, entry.score))
@@ -68,7 +72,7 @@ internal spec fn Standings.counted_rank(self, entry: Entry<S>) -> Int {
 }
 
 // Returns the rank of one of the entries.
-internal fn Standings.rank_of(self, entry: Entry<S>) -> Int {
+pub fn Standings.rank_of(self, entry: Entry<S>) -> Int {
   claim result == @counted_rank(entry)
 
   match @ties {
@@ -80,11 +84,11 @@ internal fn Standings.rank_of(self, entry: Entry<S>) -> Int {
 }
 
 // The order in which entries are listed, under every tie rule.
-internal fn precedes<S: Owned + Copy + Ordered>(order: Order, a: Entry<S>, b: Entry<S>) -> Bool {
+fn precedes<S: Owned + Copy + Ordered>(order: Order, a: Entry<S>, b: Entry<S>) -> Bool {
   if a.score == b.score { (a.since, a.id) < (b.since, b.id) } else { order.beats(a.score, b.score) }
 }
 
-internal spec fn is_sorted<S: Owned + Copy + Ordered>(order: Order, entries: [Entry<S>]) -> Bool {
+spec fn is_sorted<S: Owned + Copy + Ordered>(order: Order, entries: [Entry<S>]) -> Bool {
   every j in 0..entries.size {
     every i in 0..j { precedes(order, entries[i], entries[j]) }
   }

@@ -1,0 +1,110 @@
+// The standings at every moment, and the entry that each key had in them.
+
+import ./rules { Order, Ties }
+import ./series { Series }
+import ./standings { Entry, Held, Id, Standings }
+
+pub type Timeline<S: Owned + Copy + Ordered> {
+  versions: Series<Standings<S>>,
+  // For each id, its entry over time, which is none while the key is absent.
+  pub readonly careers: List<Series<Entry<S>?>>,
+  // The moment of the latest batch. Nothing earlier can change.
+  pub readonly latest: Moment?,
+}
+  // At every moment, the standings have the entries that were in force, and no others.
+  claim every time: Moment {
+    every entry: Entry<S> {
+      @versions.at(time).entries.items().has(entry)
+        == (entry.id < @careers.size and @careers[entry.id].at(time) == entry)
+    }
+  }
+  claim every career in @careers { career.initial is none }
+  claim every time: Moment {
+    every id, career in @careers {
+      if career.at(time) is some(entry) { entry.id == id }
+    }
+  }
+  claim every time: Moment {
+    if is_open(@latest, time) {
+      @versions.is_settled_by(time) and every career in @careers { career.is_settled_by(time) }
+    }
+  }
+
+pub fn Timeline.new(order: Order, ties: Ties) -> Timeline<S> {
+  Timeline { versions: Series.new(Standings.new(order, ties)), careers: [], latest: none }
+}
+
+pub fn Timeline.standings_at(self, time: Moment) -> read Standings<S> { @versions.at(time) }
+
+pub fn Timeline.entry_at(self, id: Id, time: Moment) -> Entry<S>? { @careers[id].at(time) }
+
+pub fn Timeline.score_at(self, id: Id, time: Moment) -> S? { @entry_at(id, time)?.score }
+
+pub fn Timeline.rank_at(self, id: Id, time: Moment) -> Int? {
+  @standings_at(time).rank_of(try @entry_at(id, time))
+}
+
+// Returns an id for a new key, which has always been absent so far.
+pub fn Timeline.add_id(edit self) -> Id {
+  @careers.push(Series.new(none))
+  @careers.size - 1
+}
+
+pub fn Timeline.advance_to(edit self, now: Moment) {
+  proved require is_open(@latest, now)
+
+  @latest = now
+}
+
+// Gives a key a score from now on, or removes it if the score is none. All the changes at one
+// moment go into a single version, so no state between two of them is kept.
+pub fn Timeline.set_score(edit self, id: Id, now: Moment, score: S?) {
+  proved require id < @careers.size and @latest == now
+  claim @latest == old @latest and @careers.size == old @careers.size
+  claim every time: Moment {
+    every other in 0..@careers.size {
+      @score_at(other, time)
+        == if other == id and time >= now { score } else { (old self).score_at(other, time) }
+    }
+  }
+
+  claim @continues(old self, now)
+
+  entry = score.map(value => @entry_for(id, now, value))
+  previous = @entry_at(id, now)
+  if entry == previous { return }
+
+  var standings = copy @standings_at(now)
+  if previous is some(leaving) { standings.remove(leaving) }
+  if entry is some(arriving) { standings.add(arriving) }
+  @versions.set(now, standings)
+  @careers[id].set(now, entry)
+}
+
+// A key that ends a batch with the score that it had before keeps its place among its equals,
+// whatever happened to it partway through.
+fn Timeline.entry_for(self, id: Id, now: Moment, score: S) -> Entry<S> {
+  claim result.id == id and result.score == score
+
+  if @careers[id].just_before(now) is some(earlier) and earlier.score == score { return earlier }
+  Frozen.of(Held { id, score, since: now })
+}
+
+// Whether something may still be recorded at this time.
+pub spec fn is_open(latest: Moment?, time: Moment) -> Bool { (latest else time) <= time }
+
+// Whether this timeline has an earlier one's rules, and agrees with it about every moment before
+// now.
+pub spec fn Timeline.continues(self, earlier: Timeline<S>, now: Moment) -> Bool {
+  every time: Moment {
+    before = earlier.standings_at(time)
+    if time >= now {
+      @standings_at(time).has_rules(before.order, before.ties)
+    } else {
+      identical(@standings_at(time), before) and every id in 0..@careers.size {
+        @entry_at(id, time)
+          == if id < earlier.careers.size { earlier.entry_at(id, time) } else { none }
+      }
+    }
+  }
+}
