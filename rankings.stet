@@ -8,10 +8,14 @@ import ./src/standings { Id }
 import ./src/timeline { Timeline }
 
 pub type Order = rules.Order
+pub type Rank = rules.Rank
 pub type Ties = rules.Ties
 
 // `set` gives a key a new score, and brings it in if it's absent. `remove` takes it out.
 pub type Change<K, S = Int> = set(K, S) | remove(K)
+
+// A line of the ranking at some moment.
+pub data Row<K, S = Int> { rank: Int, key: K, score: S }
 
 // Why a batch was refused.
 pub type Refusal =
@@ -83,6 +87,44 @@ pub fn Ranking.rank_at(self, key: K, time: Moment) -> Int? {
   claim if result is some(rank) { @is_counted_rank(key, time, rank) }
 
   @timeline.rank_at(try @ids.get(key), time)
+}
+
+// Counts the keys that were present at a moment.
+pub fn Ranking.size_at(self, time: Moment) -> Size {
+  claim result == @timeline.standings_at(time).entries.items().size
+
+  @timeline.standings_at(time).entries.size()
+}
+
+// Returns at most `limit` rows of the ranking at a moment, best first, after skipping `offset`
+// rows.
+pub fn Ranking.page_at(self, time: Moment, offset: Int, limit: Int) -> List<Row<K, S>> {
+  require offset >= 0, limit >= 0
+  claim result.size == max(0, min(limit, @size_at(time) - offset))
+  claim every i, row in result { @is_row(time, offset + i, row) }
+
+  standings = @timeline.standings_at(time)
+  remaining = standings.entries.size() - offset
+  if remaining <= 0 { return [] }
+
+  entries = standings.entries.slice(offset, offset + min(limit, remaining))
+  entries.map(entry => Row {
+    rank: standings.rank_of(entry),
+    key: @keys[entry.id],
+    score: entry.score,
+  })
+}
+
+// Returns every row whose rank was `top` or better. Ties can make that more or fewer than `top`
+// rows.
+pub fn Ranking.top_at(self, time: Moment, top: Rank = 10) -> List<Row<K, S>> {
+  spec standings = @timeline.standings_at(time)
+  claim every i, row in result { @is_row(time, i, row) }
+  claim every i, entry in standings.entries.items() {
+    (i < result.size) == (standings.counted_rank(entry) <= top)
+  }
+
+  @page_at(time, 0, @timeline.standings_at(time).count_in_top(top))
 }
 
 fn Ranking.apply(edit self, now: Moment, change: Change<K, S>) {
@@ -162,4 +204,13 @@ spec fn Ranking.is_counted_rank(self, key: K, time: Moment, rank: Int) -> Bool {
   any entry in standings.entries.items() {
     @keys.get(entry.id) == key and rank == standings.counted_rank(entry)
   }
+}
+
+// Whether this row belongs at this position among the sorted scores that were in force at a moment.
+spec fn Ranking.is_row(self, time: Moment, position: Int, row: Row<K, S>) -> Bool {
+  standings = @timeline.standings_at(time)
+  standings.entries.items().get(position) is some(entry)
+    and @keys.get(entry.id) == row.key
+    and @score_at(row.key, time) == row.score
+    and row.rank == standings.counted_rank(entry)
 }

@@ -59,3 +59,24 @@ test "a tie isn't lost by repeating a score, or by leaving it only partway throu
   chart.record(hour(6), [:set("ann", 5)])
   expect chart.rank_at("ann", hour(6)) == 2
 }
+
+fn tied_chart(ties: Ties) -> Ranking<Text> {
+  var chart = Ranking<Text>.new(ties)
+  chart.record(hour(0), [:set("ann", 9), :set("bo", 7), :set("cy", 7), :set("di", 5)])
+  chart
+}
+
+test "a page that starts inside a tie keeps its ranks, and one past the end is empty" {
+  chart = tied_chart(:competition)
+  expect chart.page_at(hour(0), offset: 2, limit: Int.max_value())
+    == [Row { rank: 2, key: "cy", score: 7 }, Row { rank: 4, key: "di", score: 5 }]
+  expect chart.page_at(hour(0), offset: each(4, Int.max_value()), limit: 10).is_empty()
+  expect chart.page_at(hour(-1), offset: 0, limit: 10).is_empty()
+}
+
+test "the tie rule decides who is in the top when a tie crosses its edge" {
+  expect tied_chart(:competition).top_at(hour(0), top: 2).size == 3
+  expect tied_chart(:modified_competition).top_at(hour(0), top: 2).size == 1
+  expect tied_chart(:dense).top_at(hour(0), top: 3).size == 4
+  expect tied_chart(:first_to_score).top_at(hour(0), top: 2).size == 2
+}

@@ -1,5 +1,8 @@
 // The choices that decide how scores become ranks.
 
+// A place in a ranking, where 1 is best.
+pub type Rank = Int where it >= 1
+
 // Which scores are best.
 pub type Order = highest_first | lowest_first
 

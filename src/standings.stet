@@ -1,6 +1,8 @@
 // The order of the keys at one moment, and their ranks. Copies share their structure.
 
-import ./rules { Order, Ties }
+part proofs/standings
+
+import ./rules { Order, Rank, Ties }
 import ./sequence { Sequence }
 
 // Stands for a key. Keys are numbered in the order that they first got a score.
@@ -80,6 +82,34 @@ pub fn Standings.rank_of(self, entry: Entry<S>) -> Int {
     :modified_competition => count_as_good(@order, @entries, entry.score)
     :dense => 1 + count_better(@order, @levels, entry.score)
     :first_to_score => 1 + count_before(@order, @entries, entry)
+  }
+}
+
+// Counts the entries whose rank is `top` or better, which are the first ones. Ties can make that
+// more or fewer than `top`.
+pub fn Standings.count_in_top(self, top: Rank) -> Size {
+  claim result <= @entries.items().size
+  claim every i, entry in @entries.items() { (i < result) == (@counted_rank(entry) <= top) }
+
+  prove every entry in @entries.items() {
+    counts_are_positions(@order, @entries.items(), entry)
+  } by {
+    counting_finds_positions(@order, @entries.items(), entry)
+  }
+
+  prove every entry in @entries.items() {
+    if @ties == :dense { counts_are_positions(@order, @levels.items(), entry) }
+  } by {
+    counting_finds_positions(@order, @levels.items(), entry)
+  }
+
+  places = if @ties == :dense { @levels.size() } else { @entries.size() }
+  if top >= places { return @entries.size() }
+  match @ties {
+    :competition => count_as_good(@order, @entries, @entries.item_at(top - 1).score)
+    :modified_competition => count_better(@order, @entries, @entries.item_at(top).score)
+    :dense => count_better(@order, @entries, @levels.item_at(top).score)
+    :first_to_score => top
   }
 }
 

@@ -1,0 +1,59 @@
+// A slow, plain ranking. It keeps only the batches, and replays and sorts them for every question.
+// Its times are whole hours. It shares only types with the package.
+
+import rankings { Change, Order, Row, Ties }
+
+pub data Batch { hour: Int, changes: List<Change<Int>> }
+pub data Model { ties: Ties, order: Order, batches: List<Batch> = [] }
+
+pub fn Model.score_at(self, key: Int, hour: Int) -> Int? {
+  var found: Int? = none
+  for batch in @batches {
+    if batch.hour > hour { break }
+    for change in batch.changes {
+      match change {
+        :set(named, score) => if named == key { found = score }
+        :remove(named) => if named == key { found = none }
+      }
+    }
+  }
+
+  found
+}
+
+// Every key, in the order that they first got a score.
+pub fn Model.keys(self) -> List<Int> {
+  var keys = List<Int>()
+  for batch in @batches {
+    for change in batch.changes {
+      if change is :set(key, _) { _ = keys.push_unique(key) }
+    }
+  }
+
+  keys
+}
+
+pub fn Model.rows_at(self, hour: Int) -> List<Row<Int>> {
+  var rows = @keys().filter_map(key => some(Row { rank: 0, key, score: try @score_at(key, hour) }))
+  sign = if @order == :highest_first { -1 } else { 1 }
+  rows.sort_by(row => (sign * row.score, @first_hour_with_score(row.key, hour)))
+
+  scores = rows.map(row => row.score)
+  for i, score in scores {
+    rows[i].rank = match @ties {
+      :competition => 1 + scores[..i].count(other => other != score)
+      :modified_competition => i + scores[i..].count(other => other == score)
+      :dense => Set.of(scores[..i + 1]).size
+      :first_to_score => i + 1
+    }
+  }
+
+  rows
+}
+
+fn Model.first_hour_with_score(self, key: Int, hour: Int) -> Int {
+  score = @score_at(key, hour)
+  var first = hour
+  while @score_at(key, first - 1) == score { first -= 1 }
+  first
+}
