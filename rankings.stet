@@ -3,12 +3,16 @@
 
 pub module
 
+import ./src/history
+import ./src/period as periods
 import ./src/rules
 import ./src/standings { Id }
 import ./src/timeline { Timeline }
 
 pub type Order = rules.Order
+pub type Period = periods.Period
 pub type Rank = rules.Rank
+pub type Stint<S = Int> = history.Stint<S>
 pub type Ties = rules.Ties
 
 // `set` gives a key a new score, and brings it in if it's absent. `remove` takes it out.
@@ -125,6 +129,13 @@ pub fn Ranking.top_at(self, time: Moment, top: Rank = 10) -> List<Row<K, S>> {
   }
 
   @page_at(time, 0, @timeline.standings_at(time).count_in_top(top))
+}
+
+// Returns a key's ranks and scores during a period, oldest first. A new stint begins whenever
+// either changes, even if only other keys moved. Time when the key was absent is in no stint.
+pub fn Ranking.history(self, key: K, period: Period) -> List<Stint<S>> {
+  id = @ids.get(key) else return []
+  history.stints(@timeline, id, period)
 }
 
 fn Ranking.apply(edit self, now: Moment, change: Change<K, S>) {

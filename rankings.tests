@@ -1,5 +1,7 @@
 fn hour(n: Int) -> Moment { Moment.epoch() + n * 1h }
 
+fn hours(from: Int, until: Int) -> Period { Period { from: hour(from), until: hour(until) } }
+
 test "a rank holds from its batch until the next one" {
   var chart = Ranking<Text>.new(:competition)
   chart.record(hour(1), [:set("ann", 5), :set("bo", 3)])
@@ -79,4 +81,23 @@ test "the tie rule decides who is in the top when a tie crosses its edge" {
   expect tied_chart(:modified_competition).top_at(hour(0), top: 2).size == 1
   expect tied_chart(:dense).top_at(hour(0), top: 3).size == 4
   expect tied_chart(:first_to_score).top_at(hour(0), top: 2).size == 2
+}
+
+test "a history shows changes that only others caused, and skips an absence" {
+  var chart = Ranking<Text>.new(:competition)
+  chart.record(hour(1), [:set("ann", 5)])
+  chart.record(hour(2), [:set("bo", 8)])
+  chart.record(hour(3), [:set("bo", 9)])
+  chart.record(hour(4), [:remove("bo")])
+  chart.record(hour(5), [:remove("ann")])
+  chart.record(hour(6), [:set("ann", 5)])
+  expect chart.history("ann", hours(0, 8)) == [
+    Stint { period: hours(1, 2), rank: 1, score: 5 },
+    Stint { period: hours(2, 4), rank: 2, score: 5 },
+    Stint { period: hours(4, 5), rank: 1, score: 5 },
+    Stint { period: hours(6, 8), rank: 1, score: 5 },
+  ]
+
+  expect chart.history("ann", hours(3, 3)).is_empty()
+  expect chart.history("nobody", hours(0, 8)).is_empty()
 }

@@ -1,5 +1,7 @@
 // A value that changes over time, and can be read as it was at any moment.
 
+import ./period { Period }
+
 // The value from `since` until the next step.
 pub data Step<T: Owned> { since: Moment, value: T }
 
@@ -39,6 +41,21 @@ pub fn Series.just_before(self, time: Moment) -> read T {
   var count = @steps_by(time)
   if count > 0 and @steps[count - 1].since == time { count -= 1 }
   @after_steps(count)
+}
+
+// Visits each value that held during a period, in order, with the part of the period that it held
+// for.
+pub fn Series.each_during(self, period: Period, visit: fn(Period, T)) {
+  if period.is_empty() { return }
+
+  var from = period.from, count = @steps_by(period.from)
+  for next in count..@steps_by(period.until - 1us) {
+    until = @steps[next].since
+    visit(Period { from, until }, @after_steps(count))
+    (from, count) = (until, next + 1)
+  }
+
+  visit(Period { from, until: period.until }, @after_steps(count))
 }
 
 fn Series.after_steps(self, count: Int) -> read T {

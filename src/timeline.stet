@@ -5,7 +5,7 @@ import ./series { Series }
 import ./standings { Entry, Held, Id, Standings }
 
 pub type Timeline<S: Owned + Copy + Ordered> {
-  versions: Series<Standings<S>>,
+  pub readonly versions: Series<Standings<S>>,
   // For each id, its entry over time, which is none while the key is absent.
   pub readonly careers: List<Series<Entry<S>?>>,
   // The moment of the latest batch. Nothing earlier can change.

@@ -2,7 +2,7 @@
 
 import random
 import rankings { Change, Order, Ranking, Row, Ties }
-import ./model { Batch, Model }
+import ./model { Batch, Hourly, Model, moment }
 
 // With so few keys and scores, ties and repeated keys are common. A gap of 0 repeats a moment.
 type FewKeys = Int where 0 <= it < 6
@@ -49,14 +49,21 @@ fn change_to(key: Int, score: Int?) -> Change<Int> {
   if score is some(value) { :set(key, value) } else { :remove(key) }
 }
 
-fn moment(hour: Int) -> Moment { Moment.epoch() + hour * 1h }
-
 fn expect_agreement(model: Model, tops: [Int]) {
   var ranking = Ranking<Int>.new(model.ties, model.order)
   for batch in model.batches { ranking.record(moment(batch.hour), batch.changes) }
 
   end = (model.batches.last()?.hour else 0) + 2
   for hour in -1..end { expect_same_moment(ranking, model, hour, tops) }
+
+  // Periods begin at every hour, and are empty, short, or run past the last batch.
+  tables = List.filled_by(end + 1, i => model.rows_at(i - 1))
+  for start in 0..tables.size {
+    for length in [0, 1, 4, tables.size] {
+      hourly = Hourly { first_hour: start - 1, tables: tables[start..].first_items(length) }
+      expect_same_period(ranking, hourly, model.keys())
+    }
+  }
 }
 
 fn expect_same_moment(ranking: Ranking<Int>, model: Model, hour: Int, tops: [Int]) {
@@ -75,4 +82,9 @@ fn expect_same_moment(ranking: Ranking<Int>, model: Model, hour: Int, tops: [Int
     row = rows.first_where(listed => listed.key == key)
     expect ranking.rank_at(key, time) == row?.rank and ranking.score_at(key, time) == row?.score
   }
+}
+
+fn expect_same_period(ranking: Ranking<Int>, hourly: Hourly, keys: [Int]) {
+  period = hourly.period()
+  for key in keys { expect ranking.history(key, period) == hourly.history(key) }
 }

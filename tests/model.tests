@@ -1,7 +1,7 @@
 // A slow, plain ranking. It keeps only the batches, and replays and sorts them for every question.
 // Its times are whole hours. It shares only types with the package.
 
-import rankings { Change, Order, Row, Ties }
+import rankings { Change, Order, Period, Row, Stint, Ties }
 
 pub data Batch { hour: Int, changes: List<Change<Int>> }
 pub data Model { ties: Ties, order: Order, batches: List<Batch> = [] }
@@ -56,4 +56,31 @@ fn Model.first_hour_with_score(self, key: Int, hour: Int) -> Int {
   var first = hour
   while @score_at(key, first - 1) == score { first -= 1 }
   first
+}
+
+pub fn moment(hour: Int) -> Moment { Moment.epoch() + hour * 1h }
+
+// The whole ranking in each hour of a period.
+pub data Hourly { first_hour: Int, tables: List<List<Row<Int>>> }
+
+pub fn Hourly.period(self) -> Period {
+  Period { from: moment(@first_hour), until: moment(@first_hour + @tables.size) }
+}
+
+pub fn Hourly.history(self, key: Int) -> List<Stint> {
+  @runs(rows => rows.filter(row => row.key == key)).flat_map(((period, rows)) => {
+    rows.map(row => Stint { period, rank: row.rank, score: row.score })
+  })
+}
+
+// Splits the period wherever the answer to a question changes.
+fn Hourly.runs<A: Equal + Owned + Copy>(self, ask: fn(List<Row<Int>>) -> A) -> List<(Period, A)> {
+  answers = @tables.map(rows => ask(rows))
+  var runs = List<(Period, A)>(), hour = @first_hour
+  for run in answers.chunks_by(answer => answer) {
+    runs.push((Period { from: moment(hour), until: moment(hour + run.size) }, run[0]))
+    hour += run.size
+  }
+
+  runs
 }
