@@ -7,6 +7,7 @@ import ./src/history
 import ./src/period as periods
 import ./src/rules
 import ./src/standings { Id }
+import ./src/tenure
 import ./src/timeline { Timeline }
 
 pub type Order = rules.Order
@@ -136,6 +137,17 @@ pub fn Ranking.top_at(self, time: Moment, top: Rank = 10) -> List<Row<K, S>> {
 pub fn Ranking.history(self, key: K, period: Period) -> List<Stint<S>> {
   id = @ids.get(key) else return []
   history.stints(@timeline, id, period)
+}
+
+// Returns each unbroken stay at rank `top` or better, oldest first, and cut to fit the period.
+pub fn Ranking.stays(self, key: K, period: Period, top: Rank = 10) -> List<Period> {
+  id = @ids.get(key) else return []
+  tenure.stays(@timeline, id, period, top)
+}
+
+// Returns the longest of a key's stays, and the earliest of those if several are as long.
+pub fn Ranking.longest_stay(self, key: K, period: Period, top: Rank = 10) -> Period? {
+  @stays(key, period, top).max_by(stay => stay.length())
 }
 
 fn Ranking.apply(edit self, now: Moment, change: Change<K, S>) {

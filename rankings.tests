@@ -101,3 +101,26 @@ test "a history shows changes that only others caused, and skips an absence" {
   expect chart.history("ann", hours(3, 3)).is_empty()
   expect chart.history("nobody", hours(0, 8)).is_empty()
 }
+
+test "a stay in the top ten survives moves within it, and ends when others push the key out" {
+  var chart = Ranking<Int>.new(:competition)
+  chart.record(hour(0), [:set(0, 0)])
+  for rival in 1..=10 { chart.record(hour(rival), [:set(rival, rival)]) }
+  chart.record(hour(20), [:remove(4)])
+  expect chart.stays(0, hours(0, 25)) == [hours(0, 10), hours(20, 25)]
+  expect chart.longest_stay(0, hours(0, 30)) == hours(0, 10)
+  expect chart.longest_stay(0, hours(1, 30)) == hours(20, 30)
+  expect chart.longest_stay(0, hours(10, 20)) is none
+  expect chart.longest_stay(99, hours(0, 30)) is none
+}
+
+test "a lead that exists only partway through a batch neither counts nor breaks a stay" {
+  var chart = Ranking<Text>.new(each(Ties.all))
+  chart.record(hour(0), [:set("ann", 5), :set("bo", 3)])
+  chart.record(hour(1), [:set("bo", 6), :set("ann", 8)])
+  chart.record(hour(2), [:set("bo", 9)])
+  chart.record(hour(2), [:set("ann", 11)])
+  expect chart.stays("bo", hours(0, 3), top: 1).is_empty()
+  expect chart.stays("ann", hours(0, 3), top: 1) == [hours(0, 3)]
+  expect chart.history("bo", hours(0, 3)).map(stint => stint.rank) == [2, 2, 2]
+}

@@ -32,7 +32,7 @@ fn add_stint<S: Owned + Equal>(edit found: List<Stint<S>>, take next: Stint<S>) 
       and last.period.until == next.period.from
       and last.rank == next.rank
       and last.score == next.score {
-    last.period = Period { from: last.period.from, until: next.period.until }
+    last.period.until = next.period.until
   } else {
     found.push(next)
   }

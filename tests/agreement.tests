@@ -61,7 +61,7 @@ fn expect_agreement(model: Model, tops: [Int]) {
   for start in 0..tables.size {
     for length in [0, 1, 4, tables.size] {
       hourly = Hourly { first_hour: start - 1, tables: tables[start..].first_items(length) }
-      expect_same_period(ranking, hourly, model.keys())
+      expect_same_period(ranking, hourly, model.keys(), tops)
     }
   }
 }
@@ -84,7 +84,13 @@ fn expect_same_moment(ranking: Ranking<Int>, model: Model, hour: Int, tops: [Int
   }
 }
 
-fn expect_same_period(ranking: Ranking<Int>, hourly: Hourly, keys: [Int]) {
+fn expect_same_period(ranking: Ranking<Int>, hourly: Hourly, keys: [Int], tops: [Int]) {
   period = hourly.period()
   for key in keys { expect ranking.history(key, period) == hourly.history(key) }
+  for top in tops {
+    for key in keys {
+      expect ranking.stays(key, period, top) == hourly.stays(key, top)
+      expect ranking.longest_stay(key, period, top) == hourly.longest_stay(key, top)
+    }
+  }
 }

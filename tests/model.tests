@@ -73,6 +73,18 @@ pub fn Hourly.history(self, key: Int) -> List<Stint> {
   })
 }
 
+pub fn Hourly.stays(self, key: Int, top: Int) -> List<Period> {
+  @runs(rows => is_in_top(rows, key, top)).filter(run => run.1).map(run => run.0)
+}
+
+pub fn Hourly.longest_stay(self, key: Int, top: Int) -> Period? {
+  @stays(key, top).sorted_by(stay => stay.from - stay.until).first()
+}
+
+fn is_in_top(rows: [Row<Int>], key: Int, top: Int) -> Bool {
+  rows.any(row => row.key == key and row.rank <= top)
+}
+
 // Splits the period wherever the answer to a question changes.
 fn Hourly.runs<A: Equal + Owned + Copy>(self, ask: fn(List<Row<Int>>) -> A) -> List<(Period, A)> {
   answers = @tables.map(rows => ask(rows))
