@@ -22,6 +22,9 @@ pub type Change<K, S = Int> = set(K, S) | remove(K)
 // A line of the ranking at some moment.
 pub data Row<K, S = Int> { rank: Int, key: K, score: S }
 
+// The total time that a key spent in the top during a period.
+pub data Tenure<K> { key: K, time: Duration }
+
 // Why a batch was refused.
 pub type Refusal =
   | earlier_than(Moment)  // The moment of the latest batch.
@@ -148,6 +151,22 @@ pub fn Ranking.stays(self, key: K, period: Period, top: Rank = 10) -> List<Perio
 // Returns the longest of a key's stays, and the earliest of those if several are as long.
 pub fn Ranking.longest_stay(self, key: K, period: Period, top: Rank = 10) -> Period? {
   @stays(key, period, top).max_by(stay => stay.length())
+}
+
+// Returns every key that was at rank `top` or better during a period, with the most time there
+// first.
+pub fn Ranking.ever_in_top(self, period: Period, top: Rank = 10) -> List<Tenure<K>> {
+  tenure.totals(@timeline, period, top).map(((id, time)) => Tenure { key: @keys[id], time })
+}
+
+// Returns those that were there for more than half of the period, in one stay or in several.
+pub fn Ranking.mostly_in_top(self, period: Period, top: Rank = 10) -> List<Tenure<K>> {
+  @ever_in_top(period, top).filter(held => held.time > period.length() - held.time)
+}
+
+// Returns those that were there for the whole period.
+pub fn Ranking.always_in_top(self, period: Period, top: Rank = 10) -> List<K> {
+  @ever_in_top(period, top).filter(held => held.time == period.length()).map(held => held.key)
 }
 
 fn Ranking.apply(edit self, now: Moment, change: Change<K, S>) {

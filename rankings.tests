@@ -124,3 +124,29 @@ test "a lead that exists only partway through a batch neither counts nor breaks 
   expect chart.stays("ann", hours(0, 3), top: 1) == [hours(0, 3)]
   expect chart.history("bo", hours(0, 3)).map(stint => stint.rank) == [2, 2, 2]
 }
+
+test "most of a period means over half of its time, however many batches that is" {
+  var chart = Ranking<Text>.new(:competition)
+  chart.record(hour(0), [:set("ann", 5)])
+  for n in 3..8 { chart.record(hour(n), [:set("bo", 10 + n)]) }
+  chart.record(hour(8), [:remove("bo")])
+  expect chart.mostly_in_top(hours(0, 10), top: 1).is_empty()
+
+  longer = Period { from: hour(0), until: hour(10) + 1us }
+  expect chart.mostly_in_top(longer, top: 1) == [Tenure { key: "ann", time: 5h + 1us }]
+  expect chart.always_in_top(longer, top: 1).is_empty()
+  expect chart.always_in_top(longer, top: 2) == ["ann"]
+}
+
+test "a period can cover all of time" {
+  first = Moment.checked_from_micros(-(1 << 59)) else panic("that's the earliest Moment")
+  last = Moment.checked_from_micros(1 << 59) else panic("that's the latest Moment")
+  var chart = Ranking<Text>.new(:first_to_score)
+  chart.record(first, [:set("ann", Int.min_value())])
+  chart.record(last, [:set("bo", Int.max_value())])
+
+  all_time = Period { from: first, until: last }
+  expect chart.mostly_in_top(all_time, top: 1) == [Tenure { key: "ann", time: last - first }]
+  expect chart.longest_stay("ann", all_time, top: Int.max_value()) == all_time
+  expect chart.rank_at("ann", last) == 2
+}

@@ -113,8 +113,13 @@ pub fn Standings.count_in_top(self, top: Rank) -> Size {
   }
 }
 
+// Counts the entries that are listed no later than this one, which needn't be present itself.
+pub fn Standings.count_through(self, entry: Entry<S>) -> Size {
+  @entries.count_leading(other => not precedes(@order, entry, other))
+}
+
 // The order in which entries are listed, under every tie rule.
-fn precedes<S: Owned + Copy + Ordered>(order: Order, a: Entry<S>, b: Entry<S>) -> Bool {
+pub fn precedes<S: Owned + Copy + Ordered>(order: Order, a: Entry<S>, b: Entry<S>) -> Bool {
   if a.score == b.score { (a.since, a.id) < (b.since, b.id) } else { order.beats(a.score, b.score) }
 }
 

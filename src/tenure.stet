@@ -2,7 +2,7 @@
 
 import ./period { Period }
 import ./rules { Rank }
-import ./standings { Id }
+import ./standings { Entry, Id, precedes }
 import ./timeline { Timeline }
 
 // Returns a key's unbroken stays in the top, oldest first.
@@ -28,4 +28,52 @@ fn add_stay(edit found: List<Period>, next: Period) {
   } else {
     found.push(next)
   }
+}
+
+// Returns the total time in the top of each key that was ever there, longest first.
+//
+// Ties can put any number of keys in the top, so it isn't read again for each version. It's all the
+// entries up to some cutoff, and so a key enters or leaves only if it moves or the cutoff passes
+// it.
+pub fn totals<S: Owned + Copy + Ordered>(
+  timeline: Timeline<S>,
+  period: Period,
+  top: Rank,
+) -> List<(Id, Duration)> {
+  var watches = Stopwatches {}, cutoff: Entry<S>? = none
+  timeline.versions.each_during(period, (span, standings) => {
+    now = span.from
+    old_edge = cutoff.map(last => standings.count_through(last)) else 0
+    edge = standings.count_in_top(top)
+    cutoff = if edge > 0 { standings.entries.item_at(edge - 1) } else { none }
+
+    for passed in standings.entries.slice(min(old_edge, edge), max(old_edge, edge)) {
+      watches.set_running(passed.id, now, edge > old_edge)
+    }
+
+    for move in timeline.moves_at(now) {
+      is_in_top = timeline.entry_at(move.id, now) is some(entry)
+        and cutoff is some(last)
+        and not precedes(standings.order, last, entry)
+      watches.set_running(move.id, now, is_in_top)
+    }
+  })
+
+  watches.totals_at(period.until).sorted_by(((id, time)) => (-time, id))
+}
+
+// A stopwatch for each key. `elapsed` leaves out a run that's still going.
+type Stopwatches { started: Map<Id, Moment> = Map(), elapsed: Map<Id, Duration> = Map() }
+
+fn Stopwatches.set_running(edit self, id: Id, now: Moment, is_running: Bool) {
+  if is_running {
+    if not @started.has(id) { @started[id] = now }
+  } else if @started.swap_remove(id) is some(start) {
+    @elapsed.get_or_insert(id, 0s) += now - start
+  }
+}
+
+fn Stopwatches.totals_at(take self, end: Moment) -> List<(Id, Duration)> {
+  for id, start in @started { @elapsed.get_or_insert(id, 0s) += end - start }
+  @elapsed.map((id, time) => (id, time))
 }

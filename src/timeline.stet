@@ -4,10 +4,15 @@ import ./rules { Order, Ties }
 import ./series { Series }
 import ./standings { Entry, Held, Id, Standings }
 
+// A key arrived, left or changed its score.
+pub data Move { time: Moment, id: Id }
+
 pub type Timeline<S: Owned + Copy + Ordered> {
   pub readonly versions: Series<Standings<S>>,
   // For each id, its entry over time, which is none while the key is absent.
   pub readonly careers: List<Series<Entry<S>?>>,
+  // Oldest first. They let a query skip what two versions have in common.
+  moves: List<Move> = [],
   // The moment of the latest batch. Nothing earlier can change.
   pub readonly latest: Moment?,
 }
@@ -42,6 +47,14 @@ pub fn Timeline.score_at(self, id: Id, time: Moment) -> S? { @entry_at(id, time)
 
 pub fn Timeline.rank_at(self, id: Id, time: Moment) -> Int? {
   @standings_at(time).rank_of(try @entry_at(id, time))
+}
+
+pub fn Timeline.moves_at(self, time: Moment) -> [Move] {
+  @moves[@moves.partition_point(move => move.time < time)..@count_moves_by(time)]
+}
+
+fn Timeline.count_moves_by(self, time: Moment) -> Int {
+  @moves.partition_point(move => move.time <= time)
 }
 
 // Returns an id for a new key, which has always been absent so far.
@@ -79,6 +92,7 @@ pub fn Timeline.set_score(edit self, id: Id, now: Moment, score: S?) {
   if entry is some(arriving) { standings.add(arriving) }
   @versions.set(now, standings)
   @careers[id].set(now, entry)
+  @moves.push(Move { time: now, id })
 }
 
 // A key that ends a batch with the score that it had before keeps its place among its equals,

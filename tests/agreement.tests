@@ -87,7 +87,14 @@ fn expect_same_moment(ranking: Ranking<Int>, model: Model, hour: Int, tops: [Int
 fn expect_same_period(ranking: Ranking<Int>, hourly: Hourly, keys: [Int], tops: [Int]) {
   period = hourly.period()
   for key in keys { expect ranking.history(key, period) == hourly.history(key) }
+
+  length = hourly.tables.size
   for top in tops {
+    expect ranking.ever_in_top(period, top) == hourly.tenures(keys, top, _ => true)
+    expect ranking.mostly_in_top(period, top)
+      == hourly.tenures(keys, top, hours => 2 * hours > length)
+    expect ranking.always_in_top(period, top)
+      == hourly.tenures(keys, top, hours => hours == length).map(held => held.key)
     for key in keys {
       expect ranking.stays(key, period, top) == hourly.stays(key, top)
       expect ranking.longest_stay(key, period, top) == hourly.longest_stay(key, top)

@@ -1,7 +1,7 @@
 // A slow, plain ranking. It keeps only the batches, and replays and sorts them for every question.
 // Its times are whole hours. It shares only types with the package.
 
-import rankings { Change, Order, Period, Row, Stint, Ties }
+import rankings { Change, Order, Period, Row, Stint, Tenure, Ties }
 
 pub data Batch { hour: Int, changes: List<Change<Int>> }
 pub data Model { ties: Ties, order: Order, batches: List<Batch> = [] }
@@ -79,6 +79,22 @@ pub fn Hourly.stays(self, key: Int, top: Int) -> List<Period> {
 
 pub fn Hourly.longest_stay(self, key: Int, top: Int) -> Period? {
   @stays(key, top).sorted_by(stay => stay.from - stay.until).first()
+}
+
+// Returns the keys whose hours in the top pass a test, with the most hours first.
+pub fn Hourly.tenures(
+  self,
+  keys: [Int],
+  top: Int,
+  is_enough: fn(Int) -> Bool,
+) -> List<Tenure<Int>> {
+  var found = List<Tenure<Int>>()
+  for key in keys {
+    hours = @tables.count(rows => is_in_top(rows, key, top))
+    if hours > 0 and is_enough(hours) { found.push(Tenure { key, time: hours * 1h }) }
+  }
+
+  found.sorted_by(held => -held.time)
 }
 
 fn is_in_top(rows: [Row<Int>], key: Int, top: Int) -> Bool {
