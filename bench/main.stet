@@ -1,0 +1,53 @@
+// Times a large ranking. Each batch nudges one score, which is the case that shares the least.
+import random
+import rankings { Change, Period, Ranking, Ties }
+
+const key_count = 100_000
+const batch_count = 1_000_000
+const lookup_count = 100_000
+
+fn timed(label: Str, work: fn() -> Int) {
+  start = Clock.monotonic()
+  count = work()
+  Console.print("{label}: {count} in {Clock.monotonic() - start}")
+}
+
+fn measure(ties: Ties, score_count: Int) {
+  Console.print("\n{ties} ties, with about {score_count} possible scores")
+  var rng = random.new(1), ranking = Ranking<Int>.new(ties)
+  var scores = List.filled_by(key_count, _ => rng.below(score_count))
+  ranking.record(
+    Moment.epoch(),
+    List.filled_by(key_count, key => Change<Int>.set(key, scores[key])),
+  )
+
+  start = Clock.monotonic()
+  nudge = score_count / 100 + 1
+  for second in 1..=batch_count {
+    key = rng.below(key_count)
+    scores[key] += rng.below(2 * nudge + 1) - nudge
+    ranking.record(Moment.from_seconds(second), [:set(key, scores[key])])
+  }
+
+  Console.print("batches recorded: {batch_count} in {Clock.monotonic() - start}")
+
+  times = List.filled_by(lookup_count, _ => Moment.from_seconds(rng.below(batch_count)))
+  timed("past ranks", () => times.count(time => ranking.rank_at(rng.below(key_count), time) != 0))
+  timed(
+    "rows in pages of 10",
+    () => times.sum(time => ranking.page_at(time, rng.below(key_count - 10), 10).size),
+  )
+
+  whole = Period { from: Moment.epoch(), until: Moment.from_seconds(batch_count + 1) }
+  leader = ranking.page_at(whole.until, 0, 1)[0].key
+  middling = ranking.page_at(whole.until, key_count / 2, 1)[0].key
+  timed("stints of a middling key", () => ranking.history(middling, whole).size)
+  timed("stays of the leader", () => ranking.stays(leader, whole).size)
+  timed("keys ever in the top ten", () => ranking.ever_in_top(whole).size)
+}
+
+fn main() {
+  measure(:competition, 1_000_000)
+  measure(:dense, 1_000_000)
+  measure(:dense, 10)
+}
