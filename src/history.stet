@@ -1,8 +1,8 @@
 // Follows one key through a period. Its ranks aren't stored, since one change can move every other
-// key. They're read from each version in turn.
+// key. They're read from each version in which its row may have changed.
 
 import ./period { Period }
-import ./standings { Id }
+import ./standings { Id, Positions }
 import ./timeline { Timeline }
 
 // A period in which a key kept one rank and one score.
@@ -13,15 +13,21 @@ pub fn stints<S: Owned + Copy + Ordered>(
   id: Id,
   period: Period,
 ) -> List<Stint<S>> {
-  var found = List<Stint<S>>()
-  timeline.versions.each_during(period, (span, standings) => {
-    entry = timeline.entry_at(id, span.from) else return
-    add_stint(edit found, Stint {
-      period: span,
-      rank: standings.rank_of(entry),
-      score: entry.score,
-    })
-  })
+  var found = List<Stint<S>>(), rest = period
+  while not rest.is_empty() {
+    entry = timeline.entry_at(id, rest.from) else {
+      next_step = timeline.careers[id].next_step_after(rest.from) else break
+      rest.from = min(next_step, rest.until)
+      continue
+    }
+
+    standings = timeline.standings_at(rest.from)
+    end = standings.count_through(entry)
+    span = timeline.quiet_start(rest, Positions { first: end - 1, end })
+    rank = standings.rank_of(entry)
+    add_stint(edit found, Stint { period: span, rank, score: entry.score })
+    rest.from = span.until
+  }
 
   found
 }

@@ -1,7 +1,5 @@
 // A value that changes over time, and can be read as it was at any moment.
 
-import ./period { Period }
-
 // The value from `since` until the next step.
 pub data Step<T: Owned> { since: Moment, value: T }
 
@@ -43,20 +41,7 @@ pub fn Series.just_before(self, time: Moment) -> read T {
   @after_steps(count)
 }
 
-// Visits each value that held during a period, in order, with the part of the period that it held
-// for.
-pub fn Series.each_during(self, period: Period, visit: fn(Period, T)) {
-  if period.is_empty() { return }
-
-  var from = period.from, count = @steps_by(period.from)
-  for next in count..@steps_by(period.until - 1us) {
-    until = @steps[next].since
-    visit(Period { from, until }, @after_steps(count))
-    (from, count) = (until, next + 1)
-  }
-
-  visit(Period { from, until: period.until }, @after_steps(count))
-}
+pub fn Series.next_step_after(self, time: Moment) -> Moment? { @steps.get(@steps_by(time))?.since }
 
 fn Series.after_steps(self, count: Int) -> read T {
   if count == 0 { @initial } else { @steps[count - 1].value }

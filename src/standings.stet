@@ -14,6 +14,13 @@ pub data Held<S: Owned + Copy + Ordered> { id: Id, score: S, since: Moment }
 // Each edit copies many nodes, so they point to what's held rather than containing it.
 pub type Entry<S: Owned + Copy + Ordered> = Frozen<Held<S>>
 
+// A range of positions in the list, counted from 0. It stops just before `end`.
+pub data Positions { first: Int, end: Int }
+
+pub fn Positions.overlaps(self, other: Positions) -> Bool {
+  @first < other.end and other.first < @end
+}
+
 pub type Standings<S: Owned + Copy + Ordered> {
   pub readonly order: Order,
   pub readonly ties: Ties,
@@ -103,13 +110,29 @@ pub fn Standings.count_in_top(self, top: Rank) -> Size {
     counting_finds_positions(@order, @levels.items(), entry)
   }
 
-  places = if @ties == :dense { @levels.size() } else { @entries.size() }
-  if top >= places { return @entries.size() }
+  if top >= @place_count() { return @entries.size() }
   match @ties {
     :competition => count_as_good(@order, @entries, @entries.item_at(top - 1).score)
     :modified_competition => count_better(@order, @entries, @entries.item_at(top).score)
     :dense => count_better(@order, @entries, @levels.item_at(top).score)
     :first_to_score => top
+  }
+}
+
+// Counts the things that take up a rank.
+fn Standings.place_count(self) -> Size {
+  if @ties == :dense { @levels.size() } else { @entries.size() }
+}
+
+// Returns the positions whose entry or rank may differ from the standings before one key moved.
+// `from` and `to` are its old and new scores, or are both its one score if it arrived or left.
+pub fn Standings.disturbed_since(self, before: Standings<S>, from: S, to: S) -> Positions {
+  (best, worst) = if @order.beats(from, to) { (from, to) } else { (to, from) }
+  has_shifted_rest =
+    @entries.size() != before.entries.size() or @place_count() != before.place_count()
+  Positions {
+    first: count_better(@order, @entries, best),
+    end: if has_shifted_rest { Int.max_value() } else { count_as_good(@order, @entries, worst) },
   }
 }
 

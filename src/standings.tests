@@ -35,3 +35,11 @@ test "of two equal scores, the one that has been held for longer comes first" {
   standings.add(entry(1, 7, since: 10))
   expect standings.rank_of(entry(1, 7, since: 10)) == 1
 }
+
+test "a move disturbs only the rows between its scores, unless it changes the ranks below" {
+  ties = each(Ties.all)
+  before = standings_of(:highest_first, ties, [9, 7, 5, 3])
+  after = standings_of(:highest_first, ties, [9, 7, 7, 3])
+  end = if ties == :dense { Int.max_value() } else { 3 }
+  expect after.disturbed_since(before, 5, 7) == Positions { first: 1, end }
+}

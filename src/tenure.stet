@@ -2,7 +2,7 @@
 
 import ./period { Period }
 import ./rules { Rank }
-import ./standings { Entry, Id, precedes }
+import ./standings { Entry, Id, Positions, Standings, precedes }
 import ./timeline { Timeline }
 
 // Returns a key's unbroken stays in the top, oldest first.
@@ -13,7 +13,7 @@ pub fn stays<S: Owned + Copy + Ordered>(
   top: Rank,
 ) -> List<Period> {
   var found = List<Period>()
-  timeline.versions.each_during(period, (span, standings) => {
+  each_top(timeline, period, top, (span, standings, _) => {
     entry = timeline.entry_at(id, span.from) else return
     if standings.rank_of(entry) <= top { add_stay(edit found, span) }
   })
@@ -41,10 +41,9 @@ pub fn totals<S: Owned + Copy + Ordered>(
   top: Rank,
 ) -> List<(Id, Duration)> {
   var watches = Stopwatches {}, cutoff: Entry<S>? = none
-  timeline.versions.each_during(period, (span, standings) => {
+  each_top(timeline, period, top, (span, standings, edge) => {
     now = span.from
     old_edge = cutoff.map(last => standings.count_through(last)) else 0
-    edge = standings.count_in_top(top)
     cutoff = if edge > 0 { standings.entries.item_at(edge - 1) } else { none }
 
     for passed in standings.entries.slice(min(old_edge, edge), max(old_edge, edge)) {
@@ -60,6 +59,27 @@ pub fn totals<S: Owned + Copy + Ordered>(
   })
 
   watches.totals_at(period.until).sorted_by(((id, time)) => (-time, id))
+}
+
+// Splits a period into spans in which the top didn't change. Visits each in order, with the
+// standings at its start and the number of entries in the top.
+fn each_top<S: Owned + Copy + Ordered>(
+  timeline: Timeline<S>,
+  period: Period,
+  top: Rank,
+  visit: fn(Period, Standings<S>, Size),
+) {
+  var rest = period
+  while not rest.is_empty() {
+    standings = timeline.standings_at(rest.from)
+    edge = standings.count_in_top(top)
+
+    // The first row outside the top is watched too, since nobody can join unless it or one above
+    // changes.
+    span = timeline.quiet_start(rest, Positions { first: 0, end: edge + 1 })
+    visit(span, standings, edge)
+    rest.from = span.until
+  }
 }
 
 // A stopwatch for each key. `elapsed` leaves out a run that's still going.

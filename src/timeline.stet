@@ -1,14 +1,16 @@
 // The standings at every moment, and the entry that each key had in them.
 
+import ./period { Period }
 import ./rules { Order, Ties }
 import ./series { Series }
-import ./standings { Entry, Held, Id, Standings }
+import ./standings { Entry, Held, Id, Positions, Standings }
 
-// A key arrived, left or changed its score.
-pub data Move { time: Moment, id: Id }
+// A key arrived, left or changed its score. The rows outside `disturbed` stayed exactly as they
+// were.
+pub data Move { time: Moment, id: Id, disturbed: Positions }
 
 pub type Timeline<S: Owned + Copy + Ordered> {
-  pub readonly versions: Series<Standings<S>>,
+  versions: Series<Standings<S>>,
   // For each id, its entry over time, which is none while the key is absent.
   pub readonly careers: List<Series<Entry<S>?>>,
   // Oldest first. They let a query skip what two versions have in common.
@@ -53,6 +55,17 @@ pub fn Timeline.moves_at(self, time: Moment) -> [Move] {
   @moves[@moves.partition_point(move => move.time < time)..@count_moves_by(time)]
 }
 
+// Returns the start of a period, up to the first move that may have changed one of the watched
+// rows.
+pub fn Timeline.quiet_start(self, period: Period, watched: Positions) -> Period {
+  for move in @moves[@count_moves_by(period.from)..] {
+    if move.time >= period.until { break }
+    if move.disturbed.overlaps(watched) { return Period { ..period, until: move.time } }
+  }
+
+  period
+}
+
 fn Timeline.count_moves_by(self, time: Moment) -> Int {
   @moves.partition_point(move => move.time <= time)
 }
@@ -90,9 +103,12 @@ pub fn Timeline.set_score(edit self, id: Id, now: Moment, score: S?) {
   var standings = copy @standings_at(now)
   if previous is some(leaving) { standings.remove(leaving) }
   if entry is some(arriving) { standings.add(arriving) }
+
+  from = previous else entry else panic("the two differ, so one is present")
+  disturbed = standings.disturbed_since(@standings_at(now), from.score, (entry else from).score)
+  @moves.push(Move { time: now, id, disturbed })
   @versions.set(now, standings)
   @careers[id].set(now, entry)
-  @moves.push(Move { time: now, id })
 }
 
 // A key that ends a batch with the score that it had before keeps its place among its equals,
