@@ -150,3 +150,13 @@ test "a period can cover all of time" {
   expect chart.longest_stay("ann", all_time, top: Int.max_value()) == all_time
   expect chart.rank_at("ann", last) == 2
 }
+
+test "a large tie that keeps crossing the edge of the top is credited in full" {
+  var load = Ranking<Int>.new(:competition)
+  load.record(hour(0), List.filled_by(3000, key => Change<Int>.set(key, 0)))
+  for n in 1..3000 { load.record(hour(n), [:set(0, n % 2)]) }
+
+  tenures = load.ever_in_top(hours(0, 3000), top: 1)
+  expect tenures.size == 3000 and tenures[0] == Tenure { key: 0, time: 3000h }
+  expect tenures[1..].all(held => held.time == 1500h)
+}

@@ -46,8 +46,23 @@ fn measure(ties: Ties, score_count: Int) {
   timed("keys ever in the top ten", () => ranking.ever_in_top(whole).size)
 }
 
+// The idle servers share tenth place whenever only nine are busy, so they all keep crossing the
+// edge.
+fn measure_flickering_tie() {
+  Console.print("\na tie of idle servers that enters and leaves the top 5,000 times")
+  var load = Ranking<Int>.new(:competition)
+  load.record(Moment.epoch(), List.filled_by(key_count, key => Change<Int>.set(key, Int(key < 9))))
+  for second in 1..=10_000 {
+    load.record(Moment.from_seconds(second), [:set(9, second % 2)])
+  }
+
+  whole = Period { from: Moment.epoch(), until: Moment.from_seconds(10_000) }
+  timed("keys ever in the top ten", () => load.ever_in_top(whole).size)
+}
+
 fn main() {
   measure(:competition, 1_000_000)
   measure(:dense, 1_000_000)
   measure(:dense, 10)
+  measure_flickering_tie()
 }

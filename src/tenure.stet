@@ -1,7 +1,8 @@
 // Works out who was in the top during a period, and for how long.
 
 import ./period { Period }
-import ./rules { Rank }
+import ./prefix_sums { PrefixSums }
+import ./rules { Order, Rank }
 import ./standings { Entry, Id, Positions, Standings, precedes }
 import ./timeline { Timeline }
 
@@ -32,33 +33,47 @@ fn add_stay(edit found: List<Period>, next: Period) {
 
 // Returns the total time in the top of each key that was ever there, longest first.
 //
-// Ties can put any number of keys in the top, so it isn't read again for each version. It's all the
-// entries up to some cutoff, and so a key enters or leaves only if it moves or the cutoff passes
-// it.
+// A tie can take any number of keys in and out of the top at each batch, so this doesn't follow
+// their stays. It reads a meter when an entry is added and again when it's removed, and credits its
+// key with the difference.
 pub fn totals<S: Owned + Copy + Ordered>(
   timeline: Timeline<S>,
   period: Period,
   top: Rank,
 ) -> List<(Id, Duration)> {
-  var watches = Stopwatches {}, cutoff: Entry<S>? = none
+  var spans = List<(Period, Entry<S>)>()
   each_top(timeline, period, top, (span, standings, edge) => {
-    now = span.from
-    old_edge = cutoff.map(last => standings.count_through(last)) else 0
-    cutoff = if edge > 0 { standings.entries.item_at(edge - 1) } else { none }
-
-    for passed in standings.entries.slice(min(old_edge, edge), max(old_edge, edge)) {
-      watches.set_running(passed.id, now, edge > old_edge)
-    }
-
-    for move in timeline.moves_at(now) {
-      is_in_top = timeline.entry_at(move.id, now) is some(entry)
-        and cutoff is some(last)
-        and not precedes(standings.order, last, entry)
-      watches.set_running(move.id, now, is_in_top)
-    }
+    if edge > 0 { spans.push((span, standings.entries.item_at(edge - 1))) }
   })
 
-  watches.totals_at(period.until).sorted_by(((id, time)) => (-time, id))
+  var meter =
+    Meter.new(timeline.standings_at(period.from).order, spans.map(((_, cutoff)) => cutoff))
+  lowest_cutoff = meter.cutoffs.first() else return []
+
+  var times = Map<Id, Duration>(), now = period.from
+  for (span, cutoff) in spans {
+    // A move partway through the span before was outside the top, so none of that span's time is in
+    // its readings.
+    for move in timeline.moves_between(now, span.from) {
+      if move.removed is some(entry) { credit(edit times, entry.id, meter.reading(entry)) }
+      if move.added is some(entry) { credit(edit times, entry.id, -meter.reading(entry)) }
+    }
+
+    meter.run(cutoff, span.length())
+    now = span.from
+  }
+
+  last = timeline.standings_at(now)
+  for entry in last.entries.slice(0, last.count_through(lowest_cutoff)) {
+    credit(edit times, entry.id, meter.reading(entry))
+  }
+
+  times.retain((_, time) => time > 0s)
+  times.map((id, time) => (id, time)).sorted_by(((id, time)) => (-time, id))
+}
+
+fn credit(edit times: Map<Id, Duration>, id: Id, time: Duration) {
+  if time != 0s { times.get_or_insert(id, 0s) += time }
 }
 
 // Splits a period into spans in which the top didn't change. Visits each in order, with the
@@ -82,18 +97,32 @@ fn each_top<S: Owned + Copy + Ordered>(
   }
 }
 
-// A stopwatch for each key. `elapsed` leaves out a run that's still going.
-type Stopwatches { started: Map<Id, Moment> = Map(), elapsed: Map<Id, Duration> = Map() }
-
-fn Stopwatches.set_running(edit self, id: Id, now: Moment, is_running: Bool) {
-  if is_running {
-    if not @started.has(id) { @started[id] = now }
-  } else if @started.swap_remove(id) is some(start) {
-    @elapsed.get_or_insert(id, 0s) += now - start
-  }
+// Measures how long any entry would have been in the top so far, had it been present all along. The
+// top is always the entries up to some cutoff, so the meter adds up the time spent with each
+// cutoff.
+type Meter<S: Owned + Copy + Ordered> {
+  order: Order,
+  cutoffs: List<Entry<S>>,  // Lowest placed first.
+  times: PrefixSums,
 }
 
-fn Stopwatches.totals_at(take self, end: Moment) -> List<(Id, Duration)> {
-  for id, start in @started { @elapsed.get_or_insert(id, 0s) += end - start }
-  @elapsed.map((id, time) => (id, time))
+fn Meter.new(order: Order, take cutoffs: List<Entry<S>>) -> Meter<S> {
+  cutoffs.sort_with((a, b) => precedes(order, b, a))
+  cutoffs.dedup()
+  times = PrefixSums.new(cutoffs.size)
+  Meter { order, cutoffs, times }
+}
+
+// Lets time pass with one of the meter's cutoffs as the last entry in the top.
+fn Meter.run(edit self, cutoff: Entry<S>, time: Duration) {
+  @times.add(@count_admitting(cutoff) - 1, time)
+}
+
+fn Meter.reading(self, entry: Entry<S>) -> Duration {
+  @times.total_of_first(@count_admitting(entry))
+}
+
+// Counts the cutoffs that would leave this entry in the top.
+fn Meter.count_admitting(self, entry: Entry<S>) -> Int {
+  @cutoffs.partition_point(cutoff => not precedes(@order, cutoff, entry))
 }

@@ -7,14 +7,19 @@ import ./standings { Entry, Held, Id, Positions, Standings }
 
 // A key arrived, left or changed its score. The rows outside `disturbed` stayed exactly as they
 // were.
-pub data Move { time: Moment, id: Id, disturbed: Positions }
+pub data Move<S: Owned + Copy + Ordered> {
+  time: Moment,
+  removed: Entry<S>?,
+  added: Entry<S>?,
+  disturbed: Positions,
+}
 
 pub type Timeline<S: Owned + Copy + Ordered> {
   versions: Series<Standings<S>>,
   // For each id, its entry over time, which is none while the key is absent.
   pub readonly careers: List<Series<Entry<S>?>>,
   // Oldest first. They let a query skip what two versions have in common.
-  moves: List<Move> = [],
+  moves: List<Move<S>> = [],
   // The moment of the latest batch. Nothing earlier can change.
   pub readonly latest: Moment?,
 }
@@ -51,8 +56,9 @@ pub fn Timeline.rank_at(self, id: Id, time: Moment) -> Int? {
   @standings_at(time).rank_of(try @entry_at(id, time))
 }
 
-pub fn Timeline.moves_at(self, time: Moment) -> [Move] {
-  @moves[@moves.partition_point(move => move.time < time)..@count_moves_by(time)]
+// Returns the moves that turned the standings at one moment into those at a later one.
+pub fn Timeline.moves_between(self, earlier: Moment, later: Moment) -> [Move<S>] {
+  @moves[@count_moves_by(earlier)..@count_moves_by(later)]
 }
 
 // Returns the start of a period, up to the first move that may have changed one of the watched
@@ -106,7 +112,7 @@ pub fn Timeline.set_score(edit self, id: Id, now: Moment, score: S?) {
 
   from = previous else entry else panic("the two differ, so one is present")
   disturbed = standings.disturbed_since(@standings_at(now), from.score, (entry else from).score)
-  @moves.push(Move { time: now, id, disturbed })
+  @moves.push(Move { time: now, removed: previous, added: entry, disturbed })
   @versions.set(now, standings)
   @careers[id].set(now, entry)
 }
