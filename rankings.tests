@@ -1,3 +1,5 @@
+import sim
+
 fn hour(n: Int) -> Moment { Moment.epoch() + n * 1h }
 
 fn hours(from: Int, until: Int) -> Period { Period { from: hour(from), until: hour(until) } }
@@ -159,4 +161,16 @@ test "a large tie that keeps crossing the edge of the top is credited in full" {
   tenures = load.ever_in_top(hours(0, 3000), top: 1)
   expect tenures.size == 3000 and tenures[0] == Tenure { key: 0, time: 3000h }
   expect tenures[1..].all(held => held.time == 1500h)
+}
+
+test "one change to a large ranking takes only a little memory" {
+  var chart = Ranking<Int>.new(each(Ties.all))
+  chart.record(hour(0), List.filled_by(20_000, key => Change<Int>.set(key, key)))
+
+  allocated = sim.bytes_allocated(() => {
+    for n in 1..=100 { chart.record(hour(n), [:set(n * 150, 20_000 + n)]) }
+  })
+
+  // A copy of the order would need 160,000 bytes for its pointers alone.
+  expect 0 < allocated / 100 < 5000
 }
