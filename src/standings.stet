@@ -216,3 +216,27 @@ fn has_score<S: Owned + Copy + Ordered>(
   position = count_better(order, sorted, score)
   position < sorted.size() and sorted.item_at(position).score == score
 }
+
+// Whatever the tie rule, ranks start at 1, and a worse score never has a rank that's as good. This
+// compares the scores itself, so that it doesn't depend on `beats` being right.
+pub proof fn better_score_ranks_higher(
+  standings: Standings<Int>,
+  high: Entry<Int>,
+  low: Entry<Int>,
+) {
+  require standings.entries.items().has(high), standings.entries.items().has(low)
+  require high.score > low.score
+  claim match standings.order {
+    :highest_first => 1 <= standings.counted_rank(high) < standings.counted_rank(low)
+    :lowest_first => 1 <= standings.counted_rank(low) < standings.counted_rank(high)
+  }
+
+  counted = if standings.ties == :dense {
+    standings.levels.items()
+  } else {
+    standings.entries.items()
+  }
+
+  counting_finds_positions(standings.order, counted, high)
+  counting_finds_positions(standings.order, counted, low)
+}

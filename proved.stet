@@ -1,0 +1,19 @@
+// Laws about several calls, in a user's terms. This file is only here for its proofs.
+import ./rankings { Change, Ranking }
+
+// Whatever a batch holds, and whether or not it's accepted, an earlier rank stays as it was.
+pub fn rank_after_recording(
+  edit ranking: Ranking<Text>,
+  now: Moment,
+  changes: [Change<Text>],
+  key: Text,
+  time: Moment,
+) -> Int? {
+  claim if time < now { result == (old ranking).rank_at(key, time) }
+  claim if time < now {
+    ranking.score_at(key, time) == (old ranking).score_at(key, time)
+  }
+
+  ranking.record(now, changes) catch _ {}
+  ranking.rank_at(key, time)
+}
