@@ -12,3 +12,13 @@
 4. A key's history shows every change in its rank, even one caused only by others moving.
 5. A key is credited with exactly the time that it spent in the top, however many batches that time spans.
 6. A small change to a large ranking takes little memory: the order is never copied whole.
+
+## Other rules
+- A batch at the same moment as the latest one becomes part of it.
+- If a batch names a key more than once, the last change counts.
+- Removing a key that's absent does nothing. A batch that changes nothing still counts as the latest.
+- A key that ends a batch with the score that it had before has held that score without a break.
+- The ranking is empty before the first batch, and the latest state lasts forever. So a period that reaches into the future credits today's holders with that time.
+- Leaving the ranking ends a stay. Of two equally long stays, the earlier is the longest.
+- Keys with equal time in the top are listed in the order that they first got a score.
+- Nobody is in the top during an empty period.
