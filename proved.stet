@@ -17,3 +17,10 @@ pub fn rank_after_recording(
   ranking.record(now, changes) catch _ {}
   ranking.rank_at(key, time)
 }
+
+// No Int is mistaken for a NaN, so only lateness gets a batch of them refused.
+pub fn record_ints(edit ranking: Ranking<Text>, now: Moment, changes: [Change<Text>]) {
+  claim fails == ((old ranking).latest() is some(latest) and now < latest)
+
+  ranking.record(now, changes)
+}
