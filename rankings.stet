@@ -65,6 +65,7 @@ pub fn Ranking.new(ties: Ties, order: Order = :highest_first) -> Ranking<K, S> {
 // name one key, the last counts. A batch at the same moment as the latest one becomes part of it.
 pub fn Ranking.record(edit self, now: Moment, changes: [Change<K, S>]) fails Refusal {
   claim fails == (now < ((old self).latest() else now) or changes.any(has_nan))
+  claim if (old self).latest() is some(latest) and now < latest { fails :earlier_than(latest) }
   claim if fails { identical(self, old self) } else { @latest() == now }
   claim if succeeds { @has_scores_after(changes, old self, now) }
   claim @continues(old self, now)

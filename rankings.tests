@@ -21,8 +21,25 @@ test "a rank holds from its batch until the next one" {
 test "a late batch is refused, even after one that changed nothing" {
   var chart = Ranking<Text>.new(:competition)
   chart.record(hour(2), [:remove("nobody")])
-  expect chart.record(hour(1), [:set("ann", 5)]) fails :earlier_than(_)
+  expect chart.record(hour(1), [:set("ann", 5)]) fails :earlier_than(hour(2))
+  expect chart.record(hour(2) - 1us, []) fails :earlier_than(hour(2))
   expect chart.latest() == hour(2) and chart.score_at("ann", hour(2)) is none
+}
+
+test "a refusal names the first NaN, unless the batch is late as well" {
+  var load = Ranking<Text, F64>.new(:dense)
+  load.record(hour(2), [:set("a", 1.0)])
+
+  changes: List<Change<Text, F64>> = [:remove("a"), :set("b", 0.0 / 0.0), :set("c", 0.0 / 0.0)]
+  expect load.record(hour(3), changes) fails :not_a_number(1)
+  expect load.record(hour(1), changes) fails :earlier_than(hour(2))
+  expect load.latest() == hour(2) and load.rank_at("a", hour(3)) == 1
+}
+
+test "a refusal's message says what was wrong" {
+  expect "{Refusal.earlier_than(hour(2))}"
+    == "a batch can't be earlier than the latest one, at 1970-01-01T02:00:00.000Z"
+  expect "{Refusal.not_a_number(3)}" == "the score at index 3 of the batch is not a number"
 }
 
 test "a batch with a NaN is refused whole, and infinities and zeros are ranked" {
