@@ -102,6 +102,20 @@ test "the tie rule decides who is in the top when a tie crosses its edge" {
   expect tied_chart(:first_to_score).top_at(hour(0), top: 2).size == 2
 }
 
+test "the top is the best ten, unless the caller says otherwise" {
+  var chart = Ranking<Int>.new(each(Ties.all))
+  for place in 1..=12 { chart.record(hour(0), [:set(place, -place)]) }
+
+  best_ten = List.filled_by(10, i => i + 1)
+  period = hours(0, 1)
+  expect chart.top_at(hour(0)).map(row => row.key) == best_ten
+  expect chart.ever_in_top(period).map(held => held.key) == best_ten
+  expect chart.mostly_in_top(period).map(held => held.key) == best_ten
+  expect chart.always_in_top(period) == best_ten
+  expect chart.stays(10, period) == [period] and chart.stays(11, period).is_empty()
+  expect chart.longest_stay(10, period) == period and chart.longest_stay(11, period) is none
+}
+
 test "a history shows changes that only others caused, and skips an absence" {
   var chart = Ranking<Text>.new(:competition)
   chart.record(hour(1), [:set("ann", 5)])
