@@ -194,14 +194,32 @@ test "a large tie that keeps crossing the edge of the top is credited in full" {
   expect tenures[1..].all(held => held.time == 1500h)
 }
 
-test "one change to a large ranking takes only a little memory" {
+fn bytes_for_each_batch(edit chart: Ranking<Int>, change_for: fn(Int) -> Change<Int>) -> Int {
+  start = chart.latest() else hour(0)
+  allocated = sim.bytes_allocated(() => {
+    for n in 1..=100 { chart.record(start + n * 1h, [change_for(n)]) }
+  })
+
+  allocated / 100
+}
+
+test "a new score, an arrival or a departure in a large ranking takes only a little memory" {
   var chart = Ranking<Int>.new(each(Ties.all))
   chart.record(hour(0), List.filled_by(20_000, key => Change<Int>.set(key, key)))
 
-  allocated = sim.bytes_allocated(() => {
-    for n in 1..=100 { chart.record(hour(n), [:set(n * 150, 20_000 + n)]) }
-  })
-
   // A copy of the order would need 160,000 bytes for its pointers alone.
-  expect 0 < allocated / 100 < 5000
+  expect 0 < bytes_for_each_batch(edit chart, n => :set(n * 150, 20_000 + n)) < 5000
+
+  // Each of these shifts all the ranks below it. Keys leave, then come back, and then new ones
+  // lead.
+  expect 0 < bytes_for_each_batch(edit chart, n => :remove(n * 150 + 1)) < 5000
+  expect 0 < bytes_for_each_batch(edit chart, n => :set(n * 150 + 1, n * 150)) < 5000
+  expect 0 < bytes_for_each_batch(edit chart, n => :set(-n, 30_000 + n)) < 5000
+}
+
+test "a change doesn't copy a long past" {
+  var chart = Ranking<Int>.new(each(Ties.all))
+  for n in 0..5000 { chart.record(hour(n), [:set(0, n)]) }
+
+  expect 0 < bytes_for_each_batch(edit chart, n => :set(0, -n)) < 1000
 }
