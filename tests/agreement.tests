@@ -1,74 +1,166 @@
 // Gives the package and the model the same batches, and compares all their answers.
 
 import random
-import rankings { Change, Order, Ranking, Row, Ties }
-import ./model { Batch, Hourly, Model, moment }
+import rankings { Change, Order, Period, Ranking, Row, Ties }
+import ./model { Batch, Model, Replay }
 
-// With so few keys and scores, ties and repeated keys are common. A gap of 0 repeats a moment.
+// With so few keys and scores, ties and repeated keys are common.
 type FewKeys = Int where 0 <= it < 6
-type FewScores = Int where -1 <= it <= 2
-type Gap = Int where 0 <= it <= 2
+type FewScores = Int where 0 <= it < 4
 data Step { gap: Gap, scores: List<(FewKeys, FewScores?)> } where scores.size <= 6
 type Steps = List<Step> where it.size <= 10
 
-test "small rankings agree with the model" (ties: Ties, order: Order, steps: Steps) {
-  var model = Model { ties, order }, hour = 0
-  for step in steps {
-    hour += step.gap
-    model.batches.push(Batch {
-      hour,
-      changes: step.scores.map(((key, score)) => change_to(key, score)),
-    })
-  }
+table Gap   | length: Duration {
+  nothing   | 0s
+  instant   | 1us
+  uneven    | 1234567us
+  hour      | 1h
+  two_hours | 2h
+}
 
-  expect_agreement(model, tops: [1, 2, 3, 7])
+// A Moment stops at the end of its range, so the late batches pile up at the last one.
+table Start | micros: Int {
+  epoch     | 0
+  earliest  | -(1 << 59)
+  late      | (1 << 59) - 20_000_000_000
+}
+
+data Story { ties: Ties, order: Order, start: Start, steps: Steps }
+
+test "small rankings agree with the model" (story: Story) {
+  expect_same_story(story, keys: [0, 1, 2, 3, 4, 5], scores: [-1, 0, 1, 2])
+}
+
+test "text keys and float scores agree with the model" (story: Story) {
+  keys: List<Text> = ["", "a", "A", "ab", "é", "a "]
+  expect_same_story(story, keys, scores: [-F64.infinity(), -0.0, 0.0, 0.1])
+}
+
+type Team = rovers | united | reserves(Int)
+
+test "variant keys and tuple scores agree with the model" (story: Story) {
+  keys: List<Team> = [:united, :rovers, :reserves(3), :reserves(2), :reserves(1), :reserves(0)]
+  scores: List<(Int, Text)> = [(3, "b"), (Int.min_value(), "z"), (3, "ab"), (Int.max_value(), "")]
+  expect_same_story(story, keys, scores)
 }
 
 // Here most batches are small and leave the top alone, and the tree has several levels.
 test "a larger ranking agrees with the model" {
-  var model = Model { ties: each(Ties.all), order: each(Order.all) }
+  var model = Model<Int, Int> { ties: each(Ties.all), order: each(Order.all) }
   score_count = each(5, 40)
   var rng = random.new(score_count)
   model.batches.push(Batch {
-    hour: 0,
-    changes: List.filled_by(40, key => change_to(key, rng.below(score_count))),
+    time: Moment.epoch(),
+    changes: List.filled_by(40, key => change_to(key, some(rng.below(score_count)))),
   })
 
   for hour in 1..30 {
     changes = List.filled_by(rng.below(4), _ => {
-      change_to(rng.below(45), if rng.below(4) == 0 { none } else { rng.below(score_count) })
+      change_to<Int, Int>(
+        rng.below(45),
+        if rng.below(4) == 0 { none } else { rng.below(score_count) },
+      )
     })
 
-    model.batches.push(Batch { hour, changes })
+    model.batches.push(Batch { time: Moment.epoch() + hour * 1h, changes })
   }
 
   expect_agreement(model, tops: [1, 3, 10, 25])
 }
 
-fn change_to(key: Int, score: Int?) -> Change<Int> {
+// Tells a story with these keys and scores in place of its numbers.
+fn expect_same_story<K: Key + Owned + Copy, S: Owned + Copy + Ordered>(
+  story: Story,
+  keys: [K],
+  scores: [S],
+) {
+  var model = Model<K, S> { ties: story.ties, order: story.order }
+  var time = Moment.epoch() + story.start.micros * 1us
+  for step in story.steps {
+    time += step.gap.length
+    changes = step.scores.map(((key, score)) => change_to(keys[key], score.map(i => scores[i])))
+    model.batches.push(Batch { time, changes })
+  }
+
+  expect_agreement(model, tops: [1, 2, 3, 7])
+}
+
+fn change_to<K: Copy, S: Copy>(key: K, score: S?) -> Change<K, S> {
   if score is some(value) { :set(key, value) } else { :remove(key) }
 }
 
-fn expect_agreement(model: Model, tops: [Int]) {
-  var ranking = Ranking<Int>.new(model.ties, model.order)
-  for batch in model.batches { ranking.record(moment(batch.hour), batch.changes) }
+fn expect_agreement<K: Key + Owned + Copy, S: Owned + Copy + Ordered>(
+  whole: Model<K, S>,
+  tops: [Int],
+) {
+  var ranking = Ranking<K, S>.new(whole.ties, whole.order), model = Model { ..whole, batches: [] }
+  for batch in whole.batches {
+    previous = ranking.latest() else batch.time
+    ranking.record(batch.time, batch.changes)
+    model.batches.push(batch)
 
-  end = (model.batches.last()?.hour else 0) + 2
-  for hour in -1..end { expect_same_moment(ranking, model, hour, tops) }
+    // After each batch, ask about the time from the batch before it into the future.
+    expect_same_answers(
+      ranking,
+      model,
+      moments_to_ask(model).filter(time => time >= previous),
+      tops,
+      [Int.max_value()],
+    )
+  }
 
-  // Periods begin at every hour, and are empty, short, or run past the last batch.
-  tables = List.filled_by(end + 1, i => model.rows_at(i - 1))
-  for start in 0..tables.size {
-    for length in [0, 1, 4, tables.size] {
-      hourly = Hourly { first_hour: start - 1, tables: tables[start..].first_items(length) }
-      expect_same_period(ranking, hourly, model.keys(), tops)
+  // Periods are empty, short, or run past the last batch.
+  expect_same_answers(ranking, model, moments_to_ask(model), tops, [0, 1, 3, 12, Int.max_value()])
+}
+
+// Returns the moment of each batch and those on either side of it, and an earlier and a later one.
+fn moments_to_ask<K: Key + Owned + Copy, S: Owned + Copy + Ordered>(
+  model: Model<K, S>,
+) -> List<Moment> {
+  first = model.batches.first()?.time else Moment.epoch()
+  last = model.batches.last()?.time else first
+  var moments: List<Moment> = [first - 1h, last + 2h]
+  for batch in model.batches {
+    moments.extend([batch.time - 1us, batch.time, batch.time + 1us])
+  }
+
+  moments.sort()
+  moments.dedup()
+  moments
+}
+
+// Asks about each moment, and the periods that begin there and end `lengths` moments later. No
+// batch may be between two of the moments.
+fn expect_same_answers<K: Key + Owned + Copy, S: Owned + Copy + Ordered>(
+  ranking: Ranking<K, S>,
+  model: Model<K, S>,
+  moments: [Moment],
+  tops: [Int],
+  lengths: [Int],
+) {
+  keys = model.keys()
+  tables = moments.map(time => model.rows_at(time))
+  parts = List.filled_by(
+    moments.size - 1,
+    i => (Period { from: moments[i], until: moments[i + 1] }, tables[i]),
+  )
+  for start, from in moments {
+    expect_same_moment(ranking, from, tables[start], keys, tops)
+    for length in lengths {
+      covered = parts[start..].first_items(length)
+      period = Period { from, until: moments[start + covered.size] }
+      expect_same_period(ranking, Replay { period, parts: covered }, keys, tops)
     }
   }
 }
 
-fn expect_same_moment(ranking: Ranking<Int>, model: Model, hour: Int, tops: [Int]) {
-  rows = model.rows_at(hour)
-  time = moment(hour)
+fn expect_same_moment<K: Key + Owned + Copy, S: Owned + Copy + Ordered>(
+  ranking: Ranking<K, S>,
+  time: Moment,
+  rows: [Row<K, S>],
+  keys: [K],
+  tops: [Int],
+) {
   expect ranking.size_at(time) == rows.size
   for offset in 0..=rows.size {
     expect ranking.page_at(time, offset, 3) == rows[offset..].first_items(3)
@@ -78,26 +170,31 @@ fn expect_same_moment(ranking: Ranking<Int>, model: Model, hour: Int, tops: [Int
     expect ranking.top_at(time, top) == rows.filter(row => row.rank <= top)
   }
 
-  for key in model.keys() {
+  for key in keys {
     row = rows.first_where(listed => listed.key == key)
     expect ranking.rank_at(key, time) == row?.rank and ranking.score_at(key, time) == row?.score
   }
 }
 
-fn expect_same_period(ranking: Ranking<Int>, hourly: Hourly, keys: [Int], tops: [Int]) {
-  period = hourly.period()
-  for key in keys { expect ranking.history(key, period) == hourly.history(key) }
+fn expect_same_period<K: Key + Owned + Copy, S: Owned + Copy + Ordered>(
+  ranking: Ranking<K, S>,
+  replay: Replay<K, S>,
+  keys: [K],
+  tops: [Int],
+) {
+  period = replay.period
+  for key in keys { expect ranking.history(key, period) == replay.history(key) }
 
-  length = hourly.tables.size
+  length = period.until - period.from
   for top in tops {
-    expect ranking.ever_in_top(period, top) == hourly.tenures(keys, top, _ => true)
-    expect ranking.mostly_in_top(period, top)
-      == hourly.tenures(keys, top, hours => 2 * hours > length)
+    tenures = replay.tenures(keys, top)
+    expect ranking.ever_in_top(period, top) == tenures
+    expect ranking.mostly_in_top(period, top) == tenures.filter(held => held.time * 2 > length)
     expect ranking.always_in_top(period, top)
-      == hourly.tenures(keys, top, hours => hours == length).map(held => held.key)
+      == tenures.filter(held => held.time == length).map(held => held.key)
     for key in keys {
-      expect ranking.stays(key, period, top) == hourly.stays(key, top)
-      expect ranking.longest_stay(key, period, top) == hourly.longest_stay(key, top)
+      expect ranking.stays(key, period, top) == replay.stays(key, top)
+      expect ranking.longest_stay(key, period, top) == replay.longest_stay(key, top)
     }
   }
 }

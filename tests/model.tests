@@ -1,15 +1,20 @@
 // A slow, plain ranking. It keeps only the batches, and replays and sorts them for every question.
-// Its times are whole hours. It shares only types with the package.
+// It shares only types with the package.
 
 import rankings { Change, Order, Period, Row, Stint, Tenure, Ties }
 
-pub data Batch { hour: Int, changes: List<Change<Int>> }
-pub data Model { ties: Ties, order: Order, batches: List<Batch> = [] }
+pub data Batch<K: Owned, S: Owned> { time: Moment, changes: List<Change<K, S>> }
 
-pub fn Model.score_at(self, key: Int, hour: Int) -> Int? {
-  var found: Int? = none
+pub data Model<K: Key + Owned + Copy, S: Owned + Copy + Ordered> {
+  ties: Ties,
+  order: Order,
+  batches: List<Batch<K, S>> = [],
+}
+
+pub fn Model.score_at(self, key: K, time: Moment) -> S? {
+  var found: S? = none
   for batch in @batches {
-    if batch.hour > hour { break }
+    if batch.time > time { break }
     for change in batch.changes {
       match change {
         :set(named, score) => if named == key { found = score }
@@ -22,8 +27,8 @@ pub fn Model.score_at(self, key: Int, hour: Int) -> Int? {
 }
 
 // Every key, in the order that they first got a score.
-pub fn Model.keys(self) -> List<Int> {
-  var keys = List<Int>()
+pub fn Model.keys(self) -> List<K> {
+  var keys = List<K>()
   for batch in @batches {
     for change in batch.changes {
       if change is :set(key, _) { _ = keys.push_unique(key) }
@@ -33,17 +38,23 @@ pub fn Model.keys(self) -> List<Int> {
   keys
 }
 
-pub fn Model.rows_at(self, hour: Int) -> List<Row<Int>> {
-  var rows = @keys().filter_map(key => some(Row { rank: 0, key, score: try @score_at(key, hour) }))
-  sign = if @order == :highest_first { -1 } else { 1 }
-  rows.sort_by(row => (sign * row.score, @first_hour_with_score(row.key, hour)))
+pub fn Model.rows_at(self, time: Moment) -> List<Row<K, S>> {
+  var rows = @keys().filter_map(key => some(Row { rank: 0, key, score: try @score_at(key, time) }))
+
+  // The sorts are stable, so the first one settles the ties of the second.
+  rows.sort_by(row => @held_since(row.key, time))
+  rows.sort_with((a, b) => if @order == :highest_first {
+    a.score > b.score
+  } else {
+    a.score < b.score
+  })
 
   scores = rows.map(row => row.score)
   for i, score in scores {
     rows[i].rank = match @ties {
       :competition => 1 + scores[..i].count(other => other != score)
       :modified_competition => i + scores[i..].count(other => other == score)
-      :dense => Set.of(scores[..i + 1]).size
+      :dense => if i == 0 { 1 } else { rows[i - 1].rank + Int(scores[i - 1] != score) }
       :first_to_score => i + 1
     }
   }
@@ -51,63 +62,68 @@ pub fn Model.rows_at(self, hour: Int) -> List<Row<Int>> {
   rows
 }
 
-fn Model.first_hour_with_score(self, key: Int, hour: Int) -> Int {
-  score = @score_at(key, hour)
-  var first = hour
-  while @score_at(key, first - 1) == score { first -= 1 }
-  first
+fn Model.held_since(self, key: K, time: Moment) -> Moment {
+  score = @score_at(key, time)
+  var since = time
+  for batch in reverse @batches {
+    if batch.time > time { continue }
+    if @score_at(key, batch.time) != score { break }
+    since = batch.time
+  }
+
+  since
 }
 
-pub fn moment(hour: Int) -> Moment { Moment.epoch() + hour * 1h }
-
-// The whole ranking in each hour of a period.
-pub data Hourly { first_hour: Int, tables: List<List<Row<Int>>> }
-
-pub fn Hourly.period(self) -> Period {
-  Period { from: moment(@first_hour), until: moment(@first_hour + @tables.size) }
+// The whole ranking in each part of a period, oldest first.
+pub data Replay<K: Key + Owned + Copy, S: Owned + Copy + Ordered> {
+  period: Period,
+  parts: [(Period, List<Row<K, S>>)],
 }
 
-pub fn Hourly.history(self, key: Int) -> List<Stint> {
+pub fn Replay.history(self, key: K) -> List<Stint<S>> {
   @runs(rows => rows.filter(row => row.key == key)).flat_map(((period, rows)) => {
     rows.map(row => Stint { period, rank: row.rank, score: row.score })
   })
 }
 
-pub fn Hourly.stays(self, key: Int, top: Int) -> List<Period> {
+pub fn Replay.stays(self, key: K, top: Int) -> List<Period> {
   @runs(rows => is_in_top(rows, key, top)).filter(run => run.1).map(run => run.0)
 }
 
-pub fn Hourly.longest_stay(self, key: Int, top: Int) -> Period? {
+pub fn Replay.longest_stay(self, key: K, top: Int) -> Period? {
   @stays(key, top).sorted_by(stay => stay.from - stay.until).first()
 }
 
-// Returns the keys whose hours in the top pass a test, with the most hours first.
-pub fn Hourly.tenures(
-  self,
-  keys: [Int],
-  top: Int,
-  is_enough: fn(Int) -> Bool,
-) -> List<Tenure<Int>> {
-  var found = List<Tenure<Int>>()
+// Returns the keys that were ever in the top, with the most time first.
+pub fn Replay.tenures(self, keys: [K], top: Int) -> List<Tenure<K>> {
+  var found = List<Tenure<K>>()
   for key in keys {
-    hours = @tables.count(rows => is_in_top(rows, key, top))
-    if hours > 0 and is_enough(hours) { found.push(Tenure { key, time: hours * 1h }) }
+    var time = 0s
+    for (part, rows) in @parts {
+      if is_in_top(rows, key, top) { time += part.until - part.from }
+    }
+
+    if time > 0s { found.push(Tenure { key, time }) }
   }
 
   found.sorted_by(held => -held.time)
 }
 
-fn is_in_top(rows: [Row<Int>], key: Int, top: Int) -> Bool {
+fn is_in_top<K: Equal, S>(rows: [Row<K, S>], key: K, top: Int) -> Bool {
   rows.any(row => row.key == key and row.rank <= top)
 }
 
 // Splits the period wherever the answer to a question changes.
-fn Hourly.runs<A: Equal + Owned + Copy>(self, ask: fn(List<Row<Int>>) -> A) -> List<(Period, A)> {
-  answers = @tables.map(rows => ask(rows))
-  var runs = List<(Period, A)>(), hour = @first_hour
-  for run in answers.chunks_by(answer => answer) {
-    runs.push((Period { from: moment(hour), until: moment(hour + run.size) }, run[0]))
-    hour += run.size
+fn Replay.runs<K: Key + Owned + Copy, S: Owned + Copy + Ordered, A: Equal + Owned + Copy>(
+  self,
+  ask: fn(List<Row<K, S>>) -> A,
+) -> List<(Period, A)> {
+  answers = @parts.map(((part, rows)) => (part, ask(rows)))
+  var runs = List<(Period, A)>()
+  for run in answers.chunks_by(((_, answer)) => answer) {
+    (first, answer) = run[0]
+    (last, _) = run[run.size - 1]
+    runs.push((Period { from: first.from, until: last.until }, answer))
   }
 
   runs
