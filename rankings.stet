@@ -3,6 +3,8 @@
 
 pub module
 
+part src/proofs/rankings
+
 import ./src/history
 import ./src/period as periods
 import ./src/rules
@@ -68,6 +70,7 @@ pub fn Ranking.record(edit self, now: Moment, changes: [Change<K, S>]) fails Ref
   claim if (old self).latest() is some(latest) and now < latest { fails :earlier_than(latest) }
   claim if fails { identical(self, old self) } else { @latest() == now }
   claim if succeeds { @has_scores_after(changes, old self, now) }
+  claim if succeeds { @keys == keys_after(changes, old @keys) }
   claim @continues(old self, now)
 
   if @latest() is some(latest) and now < latest { fail :earlier_than(latest) }
@@ -77,6 +80,7 @@ pub fn Ranking.record(edit self, now: Moment, changes: [Change<K, S>]) fails Ref
   for done, change in changes {
     invariant @latest() == now and @continues(old self, now)
     invariant @has_scores_after(changes[..done], old self, now)
+    invariant @keys == keys_after(changes[..done], old @keys)
 
     @apply(now, change)
   }
@@ -173,6 +177,7 @@ pub fn Ranking.always_in_top(self, period: Period, top: Rank = 10) -> List<K> {
 fn Ranking.apply(edit self, now: Moment, change: Change<K, S>) {
   proved require @latest() == now
   claim @latest() == now and @continues(old self, now)
+  claim @keys == change.with_new_key(old @keys)
   claim every key: K {
     every time: Moment {
       if time >= now {
@@ -233,6 +238,16 @@ spec fn Change.outcome<K: Key, S: Copy>(self, key: K, before: S?) -> S? {
     :remove(changed) if changed == key => none
     else => before
   }
+}
+
+// The keys in the order that they first got a score, which settles a tie that nothing else does.
+spec fn keys_after<K: Key + Copy, S>(changes: [Change<K, S>], before: [K]) -> [K] {
+  last = changes.last() else return before
+  last.with_new_key(keys_after(changes[..changes.size - 1], before))
+}
+
+spec fn Change.with_new_key<K: Key + Copy, S>(self, keys: [K]) -> [K] {
+  if self is :set(key, _) and not keys.has(key) { keys + [key] } else { keys }
 }
 
 // Whether this ranking has an earlier one's rules, and agrees with it about all that came before

@@ -240,3 +240,16 @@ pub proof fn better_score_ranks_higher(
   counting_finds_positions(standings.order, counted, high)
   counting_finds_positions(standings.order, counted, low)
 }
+
+pub proof fn longer_hold_ranks_higher(
+  standings: Standings<Int>,
+  first: Entry<Int>,
+  second: Entry<Int>,
+) {
+  require standings.ties == :first_to_score, standings.entries.items().has(first)
+  require first.score == second.score, first.since < second.since
+  claim standings.counted_rank(first) < standings.counted_rank(second)
+
+  counting_finds_positions(standings.order, standings.entries.items(), first)
+  counting_finds_positions(standings.order, standings.entries.items(), second)
+}

@@ -36,6 +36,8 @@ pub type Timeline<S: Owned + Copy + Ordered> {
       if career.at(time) is some(entry) { entry.id == id }
     }
   }
+  // An entry has been in force ever since its `since`, and just before that the score was another.
+  claim every career in @careers { is_truly_dated(career) }
   claim every time: Moment {
     if is_open(@latest, time) {
       @versions.is_settled_by(time) and every career in @careers { career.is_settled_by(time) }
@@ -124,6 +126,18 @@ fn Timeline.entry_for(self, id: Id, now: Moment, score: S) -> Entry<S> {
 
   if @careers[id].just_before(now) is some(earlier) and earlier.score == score { return earlier }
   Frozen.of(Held { id, score, since: now })
+}
+
+spec fn is_truly_dated<S: Owned + Copy + Ordered>(career: Series<Entry<S>?>) -> Bool {
+  every time: Moment {
+    if career.at(time) is some(entry) {
+      entry.since <= time
+        and career.just_before(entry.since)?.score != entry.score
+        and every earlier: Moment {
+          if entry.since <= earlier <= time { career.at(earlier) == entry }
+        }
+    }
+  }
 }
 
 // Whether something may still be recorded at this time.
