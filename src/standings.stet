@@ -1,6 +1,6 @@
 // The order of the keys at one moment, and their ranks. Copies share their structure.
 
-part proofs/standings
+part proofs/disturbed, proofs/standings
 
 import ./rules { Order, Rank, Ties }
 import ./sequence { Sequence }
@@ -16,6 +16,8 @@ pub type Entry<S: Owned + Copy + Ordered> = Frozen<Held<S>>
 
 // A range of positions in the list, counted from 0. It stops just before `end`.
 pub data Positions { first: Int, end: Int }
+
+pub spec fn Positions.has(self, position: Int) -> Bool { @first <= position < @end }
 
 pub fn Positions.overlaps(self, other: Positions) -> Bool {
   @first < other.end and other.first < @end
@@ -80,6 +82,14 @@ pub spec fn Standings.counted_rank(self, entry: Entry<S>) -> Int {
   }
 }
 
+pub spec data Ranked<S: Owned + Copy + Ordered> { entry: Entry<S>, rank: Int }
+
+// The entry and the rank at a position, or none if the list doesn't reach it.
+pub spec fn Standings.row_at(self, position: Int) -> Ranked<S>? {
+  entry = try @entries.items().get(position)
+  Ranked { entry, rank: @counted_rank(entry) }
+}
+
 // Returns the rank of one of the entries.
 pub fn Standings.rank_of(self, entry: Entry<S>) -> Int {
   claim result == @counted_rank(entry)
@@ -127,12 +137,35 @@ fn Standings.place_count(self) -> Size {
 // Returns the positions whose entry or rank may differ from the standings before one key moved.
 // `from` and `to` are its old and new scores, or are both its one score if it arrived or left.
 pub fn Standings.disturbed_since(self, before: Standings<S>, from: S, to: S) -> Positions {
+  proved require @differs_only_between(before, from, to)
+  claim every position: Int {
+    result.has(position) or @row_at(position) == before.row_at(position)
+  }
+
   (best, worst) = if @order.beats(from, to) { (from, to) } else { (to, from) }
+  prove every position, entry in @entries.items() {
+    if @order.beats(entry.score, best)
+        or (@order.beats(worst, entry.score) and @has_same_sizes(before)) {
+      @row_at(position) == before.row_at(position)
+    }
+  } by {
+    row_outside_stays(self, before, best, worst, position, entry)
+  }
+
   has_shifted_rest =
     @entries.size() != before.entries.size() or @place_count() != before.place_count()
   Positions {
     first: count_better(@order, @entries, best),
     end: if has_shifted_rest { Int.max_value() } else { count_as_good(@order, @entries, worst) },
+  }
+}
+
+// Whether two standings have the same rules, and the same entries above and below these two scores.
+pub spec fn Standings.differs_only_between(self, other: Standings<S>, from: S, to: S) -> Bool {
+  @has_rules(other.order, other.ties) and every entry: Entry<S> {
+    from <= entry.score <= to
+      or to <= entry.score <= from
+      or @entries.items().has(entry) == other.entries.items().has(entry)
   }
 }
 
