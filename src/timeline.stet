@@ -43,6 +43,12 @@ pub type Timeline<S: Owned + Copy + Ordered> {
       @versions.is_settled_by(time) and every career in @careers { career.is_settled_by(time) }
     }
   }
+  claim every move in @moves { @latest is some(latest) and move.time <= latest }
+  claim every j in 0..@moves.size {
+    every i in 0..j { @moves[i].time <= @moves[j].time }
+  }
+  // A row changes only at a move that says that it disturbs it, so the others are safe to skip.
+  claim account_for_rows(@moves, @versions)
 
 pub fn Timeline.new(order: Order, ties: Ties) -> Timeline<S> {
   Timeline { versions: Series.new(Standings.new(order, ties)), careers: [], latest: none }
@@ -66,6 +72,16 @@ pub fn Timeline.moves_between(self, earlier: Moment, later: Moment) -> [Move<S>]
 // Returns the start of a period, up to the first move that may have changed one of the watched
 // rows.
 pub fn Timeline.quiet_start(self, period: Period, watched: Positions) -> Period {
+  claim result.from == period.from and result.until <= period.until
+  claim result.is_empty() == period.is_empty()
+  claim every time: Moment {
+    every position: Int {
+      if result.has(time) and watched.has(position) {
+        @standings_at(time).row_at(position) == @standings_at(period.from).row_at(position)
+      }
+    }
+  }
+
   for move in @moves[@count_moves_by(period.from)..] {
     if move.time >= period.until { break }
     if move.disturbed.overlaps(watched) { return Period { ..period, until: move.time } }
@@ -75,6 +91,9 @@ pub fn Timeline.quiet_start(self, period: Period, watched: Positions) -> Period 
 }
 
 fn Timeline.count_moves_by(self, time: Moment) -> Int {
+  claim 0 <= result <= @moves.size
+  claim every i, move in @moves { (i < result) == (move.time <= time) }
+
   @moves.partition_point(move => move.time <= time)
 }
 
@@ -136,6 +155,24 @@ spec fn is_truly_dated<S: Owned + Copy + Ordered>(career: Series<Entry<S>?>) -> 
         and every earlier: Moment {
           if entry.since <= earlier <= time { career.at(earlier) == entry }
         }
+    }
+  }
+}
+
+spec fn account_for_rows<S: Owned + Copy + Ordered>(
+  moves: [Move<S>],
+  versions: Series<Standings<S>>,
+) -> Bool {
+  every earlier: Moment {
+    every later: Moment {
+      every position: Int {
+        if earlier <= later
+            and versions.at(earlier).row_at(position) != versions.at(later).row_at(position) {
+          any move in moves {
+            earlier < move.time <= later and move.disturbed.has(position)
+          }
+        }
+      }
     }
   }
 }
