@@ -98,6 +98,7 @@ pub fn Ranking.score_at(self, key: K, time: Moment) -> S? {
 pub fn Ranking.rank_at(self, key: K, time: Moment) -> Int? {
   claim (result is none) == (@score_at(key, time) is none)
   claim if result is some(rank) { @is_counted_rank(key, time, rank) }
+  claim result == @counted_rank(key, time)
 
   @timeline.rank_at(try @ids.get(key), time)
 }
@@ -143,6 +144,21 @@ pub fn Ranking.top_at(self, time: Moment, top: Rank = 10) -> List<Row<K, S>> {
 // Returns a key's ranks and scores during a period, oldest first. A new stint begins whenever
 // either changes, even if only other keys moved. Time when the key was absent is in no stint.
 pub fn Ranking.history(self, key: K, period: Period) -> List<Stint<S>> {
+  claim every time: Moment {
+    (any stint in result { stint.period.has(time) })
+      == (period.has(time) and @score_at(key, time) is not none)
+  }
+
+  claim every stint in result {
+    every time: Moment {
+      if stint.period.has(time) {
+        @counted_rank(key, time) == stint.rank and @score_at(key, time) == stint.score
+      }
+    }
+  }
+
+  claim history.are_separate(result) and every stint in result { not stint.period.is_empty() }
+
   id = @ids.get(key) else return []
   history.stints(@timeline, id, period)
 }
@@ -254,6 +270,11 @@ spec fn Change.with_new_key<K: Key + Copy, S>(self, keys: [K]) -> [K] {
 // now.
 spec fn Ranking.continues(self, earlier: Ranking<K, S>, now: Moment) -> Bool {
   @timeline.continues(earlier.timeline, now) and earlier.keys.is_prefix_of(@keys)
+}
+
+// What `rank_at` returns, in a form that a claim can use for every moment of a period.
+spec fn Ranking.counted_rank(self, key: K, time: Moment) -> Int? {
+  @timeline.counted_rank(try @ids.get(key), time)
 }
 
 // Whether this is the rank that the tie rule gives the key, among the scores in force at a moment.

@@ -60,7 +60,15 @@ pub fn Timeline.entry_at(self, id: Id, time: Moment) -> Entry<S>? { @careers[id]
 
 pub fn Timeline.score_at(self, id: Id, time: Moment) -> S? { @entry_at(id, time)?.score }
 
+// The rank that the tie rule gives a key at a moment, or none if it was absent.
+pub spec fn Timeline.counted_rank(self, id: Int, time: Moment) -> Int? {
+  career = try @careers.get(id)
+  @standings_at(time).counted_rank(try career.at(time))
+}
+
 pub fn Timeline.rank_at(self, id: Id, time: Moment) -> Int? {
+  claim result == @counted_rank(id, time)
+
   @standings_at(time).rank_of(try @entry_at(id, time))
 }
 
