@@ -165,12 +165,26 @@ pub fn Ranking.history(self, key: K, period: Period) -> List<Stint<S>> {
 
 // Returns each unbroken stay at rank `top` or better, oldest first, and cut to fit the period.
 pub fn Ranking.stays(self, key: K, period: Period, top: Rank = 10) -> List<Period> {
+  claim periods.are_apart(result)
+  claim every time: Moment {
+    periods.covers(result, time) == (period.has(time) and @is_in_top(key, time, top))
+  }
+
   id = @ids.get(key) else return []
   tenure.stays(@timeline, id, period, top)
 }
 
 // Returns the longest of a key's stays, and the earliest of those if several are as long.
 pub fn Ranking.longest_stay(self, key: K, period: Period, top: Rank = 10) -> Period? {
+  spec all = @stays(key, period, top)
+  claim (result is none) == all.is_empty()
+  claim if result is some(longest) {
+    all.has(longest) and every stay in all {
+      stay.length() < longest.length()
+        or (stay.length() == longest.length() and longest.from <= stay.from)
+    }
+  }
+
   @stays(key, period, top).max_by(stay => stay.length())
 }
 
@@ -275,6 +289,10 @@ spec fn Ranking.continues(self, earlier: Ranking<K, S>, now: Moment) -> Bool {
 // What `rank_at` returns, in a form that a claim can use for every moment of a period.
 spec fn Ranking.counted_rank(self, key: K, time: Moment) -> Int? {
   @timeline.counted_rank(try @ids.get(key), time)
+}
+
+spec fn Ranking.is_in_top(self, key: K, time: Moment, top: Int) -> Bool {
+  @counted_rank(key, time) is some(rank) and rank <= top
 }
 
 // Whether this is the rank that the tie rule gives the key, among the scores in force at a moment.

@@ -6,3 +6,14 @@ pub fn Period.length(self) -> Duration { @until - @from }
 pub fn Period.is_empty(self) -> Bool { @from == @until }
 
 pub spec fn Period.has(self, time: Moment) -> Bool { @from <= time < @until }
+
+// Whether the periods are in order, with gaps between them, and none is empty.
+pub spec fn are_apart(periods: [Period]) -> Bool {
+  every j, period in periods {
+    period.from < period.until and every i in 0..j { periods[i].until < period.from }
+  }
+}
+
+pub spec fn covers(periods: [Period], time: Moment) -> Bool {
+  any period in periods { period.has(time) }
+}

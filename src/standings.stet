@@ -105,8 +105,7 @@ pub fn Standings.rank_of(self, entry: Entry<S>) -> Int {
 // Counts the entries whose rank is `top` or better, which are the first ones. Ties can make that
 // more or fewer than `top`.
 pub fn Standings.count_in_top(self, top: Rank) -> Size {
-  claim result <= @entries.items().size
-  claim every i, entry in @entries.items() { (i < result) == (@counted_rank(entry) <= top) }
+  claim @is_edge(result, top)
 
   prove every entry in @entries.items() {
     counts_are_positions(@order, @entries.items(), entry)
@@ -126,6 +125,19 @@ pub fn Standings.count_in_top(self, top: Rank) -> Size {
     :modified_competition => count_better(@order, @entries, @entries.item_at(top).score)
     :dense => count_better(@order, @entries, @levels.item_at(top).score)
     :first_to_score => top
+  }
+}
+
+// Whether the entries whose rank is `top` or better are just those before this position.
+pub spec fn Standings.is_edge(self, edge: Int, top: Int) -> Bool {
+  0 <= edge <= @entries.items().size
+    and every i, entry in @entries.items() { (i < edge) == (@counted_rank(entry) <= top) }
+}
+
+pub spec fn Standings.has_same_top(self, other: Standings<S>, top: Int) -> Bool {
+  every entry: Entry<S> {
+    (@entries.items().has(entry) and @counted_rank(entry) <= top)
+      == (other.entries.items().has(entry) and other.counted_rank(entry) <= top)
   }
 }
 

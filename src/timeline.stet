@@ -66,6 +66,10 @@ pub spec fn Timeline.counted_rank(self, id: Int, time: Moment) -> Int? {
   @standings_at(time).counted_rank(try career.at(time))
 }
 
+pub spec fn Timeline.is_in_top(self, id: Int, time: Moment, top: Int) -> Bool {
+  @counted_rank(id, time) is some(rank) and rank <= top
+}
+
 pub fn Timeline.rank_at(self, id: Id, time: Moment) -> Int? {
   claim result == @counted_rank(id, time)
 

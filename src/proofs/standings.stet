@@ -32,6 +32,43 @@ proof fn counting_finds_positions<S: Owned + Copy + Ordered>(
   }
 }
 
+// Nobody joins or leaves the top while its rows, and the one after them, stay the same.
+pub proof fn same_rows_have_same_top<S: Owned + Copy + Ordered>(
+  a: Standings<S>,
+  b: Standings<S>,
+  edge: Int,
+  top: Int,
+) {
+  require a.is_edge(edge, top),
+    every position in 0..=edge { a.row_at(position) == b.row_at(position) }
+  claim a.has_same_top(b, top)
+
+  prove a.row_at(edge) == b.row_at(edge)
+  prove every i, entry in b.entries.items() {
+    if i >= edge { b.counted_rank(entry) > top }
+  } by {
+    ranks_are_in_order(b, b.entries.items()[edge], entry)
+  }
+}
+
+proof fn ranks_are_in_order<S: Owned + Copy + Ordered>(
+  standings: Standings<S>,
+  first: Entry<S>,
+  second: Entry<S>,
+) {
+  require not precedes(standings.order, second, first)
+  claim standings.counted_rank(first) <= standings.counted_rank(second)
+
+  counted = if standings.ties == :dense {
+    standings.levels.items()
+  } else {
+    standings.entries.items()
+  }
+
+  counting_finds_positions(standings.order, counted, first)
+  counting_finds_positions(standings.order, counted, second)
+}
+
 proof fn count_is_boundary<T: Exact>(items: [T], passes: fn(T) -> Bool) {
   require every j in 0..items.size {
     every i in 0..j {
