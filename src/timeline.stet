@@ -1,5 +1,7 @@
 // The standings at every moment, and the entry that each key had in them.
 
+part proofs/timeline
+
 import ./period { Period }
 import ./rules { Order, Ties }
 import ./series { Series }
@@ -49,6 +51,17 @@ pub type Timeline<S: Owned + Copy + Ordered> {
   }
   // A row changes only at a move that says that it disturbs it, so the others are safe to skip.
   claim account_for_rows(@moves, @versions)
+  // Replaying the moves up to a moment gives each key the entry that it had then.
+  claim every id: Id { is_chain(@moves, id, none) }
+  claim every time: Moment {
+    every count in 0..=@moves.size {
+      if are_first_by(@moves, count, time) {
+        every id: Id {
+          replayed(@moves[..count], id, none) == entry_in(@careers, id, time)
+        }
+      }
+    }
+  }
 
 pub fn Timeline.new(order: Order, ties: Ties) -> Timeline<S> {
   Timeline { versions: Series.new(Standings.new(order, ties)), careers: [], latest: none }
@@ -60,10 +73,12 @@ pub fn Timeline.entry_at(self, id: Id, time: Moment) -> Entry<S>? { @careers[id]
 
 pub fn Timeline.score_at(self, id: Id, time: Moment) -> S? { @entry_at(id, time)?.score }
 
+// A key's entry at a moment. Unlike `entry_at`, this takes any id.
+pub spec fn Timeline.held(self, id: Int, time: Moment) -> Entry<S>? { entry_in(@careers, id, time) }
+
 // The rank that the tie rule gives a key at a moment, or none if it was absent.
 pub spec fn Timeline.counted_rank(self, id: Int, time: Moment) -> Int? {
-  career = try @careers.get(id)
-  @standings_at(time).counted_rank(try career.at(time))
+  @standings_at(time).counted_rank(try @held(id, time))
 }
 
 pub spec fn Timeline.is_in_top(self, id: Int, time: Moment, top: Int) -> Bool {
@@ -78,7 +93,21 @@ pub fn Timeline.rank_at(self, id: Id, time: Moment) -> Int? {
 
 // Returns the moves that turned the standings at one moment into those at a later one.
 pub fn Timeline.moves_between(self, earlier: Moment, later: Moment) -> [Move<S>] {
-  @moves[@count_moves_by(earlier)..@count_moves_by(later)]
+  proved require earlier <= later
+  claim every id: Id {
+    is_chain(result, id, @held(id, earlier))
+      and replayed(result, id, @held(id, earlier)) == @held(id, later)
+  }
+
+  (first, end) = (@count_moves_by(earlier), @count_moves_by(later))
+  prove every id: Id {
+    is_chain(@moves[first..end], id, @held(id, earlier))
+      and replayed(@moves[first..end], id, @held(id, earlier)) == @held(id, later)
+  } by {
+    chain_splits(@moves, first, end, id)
+  }
+
+  @moves[first..end]
 }
 
 // Returns the start of a period, up to the first move that may have changed one of the watched
@@ -104,7 +133,7 @@ pub fn Timeline.quiet_start(self, period: Period, watched: Positions) -> Period 
 
 fn Timeline.count_moves_by(self, time: Moment) -> Int {
   claim 0 <= result <= @moves.size
-  claim every i, move in @moves { (i < result) == (move.time <= time) }
+  claim are_first_by(@moves, result, time)
 
   @moves.partition_point(move => move.time <= time)
 }
@@ -157,36 +186,6 @@ fn Timeline.entry_for(self, id: Id, now: Moment, score: S) -> Entry<S> {
 
   if @careers[id].just_before(now) is some(earlier) and earlier.score == score { return earlier }
   Frozen.of(Held { id, score, since: now })
-}
-
-spec fn is_truly_dated<S: Owned + Copy + Ordered>(career: Series<Entry<S>?>) -> Bool {
-  every time: Moment {
-    if career.at(time) is some(entry) {
-      entry.since <= time
-        and career.just_before(entry.since)?.score != entry.score
-        and every earlier: Moment {
-          if entry.since <= earlier <= time { career.at(earlier) == entry }
-        }
-    }
-  }
-}
-
-spec fn account_for_rows<S: Owned + Copy + Ordered>(
-  moves: [Move<S>],
-  versions: Series<Standings<S>>,
-) -> Bool {
-  every earlier: Moment {
-    every later: Moment {
-      every position: Int {
-        if earlier <= later
-            and versions.at(earlier).row_at(position) != versions.at(later).row_at(position) {
-          any move in moves {
-            earlier < move.time <= later and move.disturbed.has(position)
-          }
-        }
-      }
-    }
-  }
 }
 
 // Whether something may still be recorded at this time.

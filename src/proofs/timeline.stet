@@ -1,0 +1,87 @@
+// The terms of a timeline's claims, which tie its moves and dates to its versions.
+
+part of timeline
+
+spec fn is_truly_dated<S: Owned + Copy + Ordered>(career: Series<Entry<S>?>) -> Bool {
+  every time: Moment {
+    if career.at(time) is some(entry) {
+      entry.since <= time
+        and career.just_before(entry.since)?.score != entry.score
+        and every earlier: Moment {
+          if entry.since <= earlier <= time { career.at(earlier) == entry }
+        }
+    }
+  }
+}
+
+spec fn account_for_rows<S: Owned + Copy + Ordered>(
+  moves: [Move<S>],
+  versions: Series<Standings<S>>,
+) -> Bool {
+  every earlier: Moment {
+    every later: Moment {
+      every position: Int {
+        if earlier <= later
+            and versions.at(earlier).row_at(position) != versions.at(later).row_at(position) {
+          any move in moves {
+            earlier < move.time <= later and move.disturbed.has(position)
+          }
+        }
+      }
+    }
+  }
+}
+
+spec fn entry_in<S: Owned + Copy + Ordered>(
+  careers: [Series<Entry<S>?>],
+  id: Int,
+  time: Moment,
+) -> Entry<S>? {
+  (try careers.get(id)).at(time)
+}
+
+// Whether the moves that were made by a moment are just the first `count`.
+spec fn are_first_by<S: Owned + Copy + Ordered>(
+  moves: [Move<S>],
+  count: Int,
+  time: Moment,
+) -> Bool {
+  every i, move in moves { (i < count) == (move.time <= time) }
+}
+
+// A key's entry after some moves, given the one that it had before them.
+pub spec fn replayed<S: Owned + Copy + Ordered>(
+  moves: [Move<S>],
+  id: Int,
+  before: Entry<S>?,
+) -> Entry<S>? {
+  last = moves.last() else return before
+  if last.is_about(id) { last.added } else { replayed(moves[..moves.size - 1], id, before) }
+}
+
+// Whether each move of a key removes the entry that it had, and involves no other key.
+pub spec fn is_chain<S: Owned + Copy + Ordered>(
+  moves: [Move<S>],
+  id: Int,
+  before: Entry<S>?,
+) -> Bool {
+  every i, move in moves {
+    if move.is_about(id) {
+      move.removed == replayed(moves[..i], id, before)
+        and (move.removed?.id else id) == id
+        and (move.added?.id else id) == id
+    }
+  }
+}
+
+spec fn Move.is_about(self, id: Int) -> Bool { @removed?.id == id or @added?.id == id }
+
+proof fn chain_splits<S: Owned + Copy + Ordered>(moves: [Move<S>], first: Int, end: Int, id: Id) {
+  require 0 <= first <= end <= moves.size, is_chain(moves, id, none)
+
+  before = replayed(moves[..first], id, none)
+  claim is_chain(moves[first..end], id, before)
+  claim replayed(moves[first..end], id, before) == replayed(moves[..end], id, none)
+
+  if first < end { chain_splits(moves, first, end - 1, id) }
+}
