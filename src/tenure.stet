@@ -1,9 +1,9 @@
 // Works out who was in the top during a period, and for how long.
 
+import ./meter { Meter }
 import ./period { Period, are_apart, covers }
-import ./prefix_sums { PrefixSums }
-import ./rules { Order, Rank }
-import ./standings { Entry, Id, Positions, Standings, precedes, same_rows_have_same_top }
+import ./rules { Rank }
+import ./standings { Entry, Id, Positions, Standings, same_rows_have_same_top }
 import ./timeline { Timeline }
 
 // Returns a key's unbroken stays in the top, oldest first.
@@ -142,34 +142,4 @@ fn steady_top<S: Owned + Copy + Ordered>(
   }
 
   (span, standings, edge)
-}
-
-// Measures how long any entry would have been in the top so far, had it been present all along. The
-// top is always the entries up to some cutoff, so the meter adds up the time spent with each
-// cutoff.
-type Meter<S: Owned + Copy + Ordered> {
-  order: Order,
-  cutoffs: List<Entry<S>>,  // Lowest placed first.
-  times: PrefixSums,
-}
-
-fn Meter.new(order: Order, take cutoffs: List<Entry<S>>) -> Meter<S> {
-  cutoffs.sort_with((a, b) => precedes(order, b, a))
-  cutoffs.dedup()
-  times = PrefixSums.new(cutoffs.size)
-  Meter { order, cutoffs, times }
-}
-
-// Lets time pass with one of the meter's cutoffs as the last entry in the top.
-fn Meter.run(edit self, cutoff: Entry<S>, time: Duration) {
-  @times.add(@count_admitting(cutoff) - 1, time)
-}
-
-fn Meter.reading(self, entry: Entry<S>) -> Duration {
-  @times.total_of_first(@count_admitting(entry))
-}
-
-// Counts the cutoffs that would leave this entry in the top.
-fn Meter.count_admitting(self, entry: Entry<S>) -> Int {
-  @cutoffs.partition_point(cutoff => not precedes(@order, cutoff, entry))
 }
