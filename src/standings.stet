@@ -183,6 +183,9 @@ pub spec fn Standings.differs_only_between(self, other: Standings<S>, from: S, t
 
 // Counts the entries that are listed no later than this one, which needn't be present itself.
 pub fn Standings.count_through(self, entry: Entry<S>) -> Size {
+  claim result <= @entries.items().size
+  claim every i, other in @entries.items() { (i < result) == not precedes(@order, entry, other) }
+
   @entries.count_leading(other => not precedes(@order, entry, other))
 }
 

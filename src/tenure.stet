@@ -1,10 +1,13 @@
 // Works out who was in the top during a period, and for how long.
 
+part proofs/tenure
+
 import ./meter { Meter }
 import ./period { Period, are_apart, covers }
+import ./prefix_sums { longest_micros }
 import ./rules { Rank }
-import ./standings { Entry, Id, Positions, Standings, same_rows_have_same_top }
-import ./timeline { Timeline }
+import ./standings { Entry, Id, Positions, Standings, precedes, same_rows_have_same_top }
+import ./timeline { Timeline, replayed }
 
 // Returns a key's unbroken stays in the top, oldest first.
 pub fn stays<S: Owned + Copy + Ordered>(
@@ -33,20 +36,6 @@ pub fn stays<S: Owned + Copy + Ordered>(
   found
 }
 
-// Whether these periods cover just the moments between two others when a key was in the top.
-spec fn are_stays<S: Owned + Copy + Ordered>(
-  found: [Period],
-  timeline: Timeline<S>,
-  id: Id,
-  from: Moment,
-  until: Moment,
-  top: Rank,
-) -> Bool {
-  are_apart(found) and (every stay in found { stay.until <= until }) and every time: Moment {
-    covers(found, time) == (from <= time < until and timeline.is_in_top(id, time, top))
-  }
-}
-
 // Adds a stay, or lengthens the last one if this only continues it.
 fn add_stay(edit found: List<Period>, next: Period) {
   proved require are_apart(found) and not next.is_empty()
@@ -64,46 +53,182 @@ fn add_stay(edit found: List<Period>, next: Period) {
 }
 
 // Returns the total time in the top of each key that was ever there, longest first.
-//
-// A tie can take any number of keys in and out of the top at each batch, so this doesn't follow
-// their stays. It reads a meter when an entry is added and again when it's removed, and credits its
-// key with the difference.
 pub fn totals<S: Owned + Copy + Ordered>(
   timeline: Timeline<S>,
   period: Period,
   top: Rank,
 ) -> List<(Id, Duration)> {
-  var spans = List<(Period, Entry<S>)>(), rest = period
-  while not rest.is_empty() {
-    (span, standings, edge) = steady_top(timeline, rest, top)
-    if edge > 0 { spans.push((span, standings.entries.item_at(edge - 1))) }
-    rest.from = span.until
+  claim every (id, time) in result {
+    id < timeline.careers.size
+      and 0 < time.micros() == timeline.micros_in_top(id, period.from, period.until, top)
   }
 
-  var meter =
-    Meter.new(timeline.standings_at(period.from).order, spans.map(((_, cutoff)) => cutoff))
-  lowest_cutoff = meter.cutoffs.first() else return []
-
-  var times = Map<Id, Duration>(), now = period.from
-  for (span, cutoff) in spans {
-    // A move partway through the span before was outside the top, so none of that span's time is in
-    // its readings.
-    for move in timeline.moves_between(now, span.from) {
-      if move.removed is some(entry) { credit(edit times, entry.id, meter.reading(entry)) }
-      if move.added is some(entry) { credit(edit times, entry.id, -meter.reading(entry)) }
+  claim every id: Id {
+    if timeline.micros_in_top(id, period.from, period.until, top) > 0 {
+      any (listed, _) in result { listed == id }
     }
-
-    meter.run(cutoff, span.length())
-    now = span.from
   }
 
-  last = timeline.standings_at(now)
-  for entry in last.entries.slice(0, last.count_through(lowest_cutoff)) {
-    credit(edit times, entry.id, meter.reading(entry))
+  claim every j, (id, time) in result {
+    every i in 0..j {
+      result[i].1 > time or (result[i].1 == time and result[i].0 < id)
+    }
   }
 
+  var times = add_up(timeline, cutoff_spans(timeline, period, top))
   times.retain((_, time) => time > 0s)
   times.map((id, time) => (id, time)).sorted_by(((id, time)) => (-time, id))
+}
+
+// A period in which the top didn't change, and the last entry that was in it.
+data Span<S: Owned + Copy + Ordered> { period: Period, cutoff: Entry<S> }
+
+// Splits a period into spans, and leaves out those when the top was empty.
+fn cutoff_spans<S: Owned + Copy + Ordered>(
+  timeline: Timeline<S>,
+  period: Period,
+  top: Rank,
+) -> List<Span<S>> {
+  claim are_in_order(result)
+  claim every id: Id {
+    micros_admitted(result, timeline, id)
+      == timeline.micros_in_top(id, period.from, period.until, top)
+  }
+
+  var spans = List<Span<S>>(), rest = period
+  while not rest.is_empty() {
+    decreases rest.length().micros()
+    invariant period.from <= rest.from and rest.until == period.until
+    invariant are_in_order(spans) and every span in spans { span.period.until <= rest.from }
+    invariant every id: Id {
+      micros_admitted(spans, timeline, id)
+        == timeline.micros_in_top(id, period.from, rest.from, top)
+    }
+
+    (steady, standings, edge) = steady_top(timeline, rest, top)
+    prove every id: Id {
+      timeline.micros_in_top(id, period.from, steady.until, top)
+        == timeline.micros_in_top(id, period.from, rest.from, top)
+          + if timeline.is_in_top(id, rest.from, top) { steady.length().micros() } else { 0 }
+    } by {
+      steady_time_adds_up(timeline, id, period.from, rest.from, steady.until, top)
+    }
+
+    if edge > 0 {
+      span = Span { period: steady, cutoff: standings.entries.item_at(edge - 1) }
+      prove every id: Id {
+        span.admits(timeline, id) == timeline.is_in_top(id, rest.from, top)
+      }
+
+      spans.push(span)
+    }
+
+    rest.from = steady.until
+  }
+
+  spans
+}
+
+// Adds up the spans in which each key was no lower than the cutoff.
+//
+// A tie can take any number of keys in and out of the top at each batch, so this doesn't follow
+// their stays. It reads a meter when an entry is added and again when it's removed, and credits its
+// key with the difference.
+fn add_up<S: Owned + Copy + Ordered>(timeline: Timeline<S>, spans: [Span<S>]) -> Map<Id, Duration> {
+  proved require are_in_order(spans)
+  claim every id: Id { credited(result, id) == micros_admitted(spans, timeline, id) }
+
+  var times = Map<Id, Duration>()
+  start = spans.first()?.period.from else return times
+  var meter = Meter.new(timeline.standings_at(start).order, spans.map(span => span.cutoff))
+  var now = start
+  for done, span in spans {
+    invariant meter.order == timeline.order()
+      and every later in spans { meter.cutoffs.has(later.cutoff) }
+    invariant every i in done..spans.size {
+      now <= spans[i].period.from
+        and meter.elapsed_micros() <= (spans[i].period.from - start).micros()
+    }
+
+    // A key's time so far is what it has been credited with, and the reading of its present entry.
+    invariant every id: Id {
+      credited(times, id) + meter.micros(timeline.held(id, now))
+        == micros_admitted(spans[..done], timeline, id)
+        <= meter.elapsed_micros()
+    }
+
+    credit_moves(edit times, meter, timeline, now, span.period.from)
+    meter.run(span.cutoff, span.period.length())
+    now = span.period.from
+  }
+
+  credit_remaining(edit times, meter, timeline, now)
+  times
+}
+
+// Credits the entries that were removed between two moments, and debits those that were added.
+fn credit_moves<S: Owned + Copy + Ordered>(
+  edit times: Map<Id, Duration>,
+  meter: Meter<S>,
+  timeline: Timeline<S>,
+  earlier: Moment,
+  later: Moment,
+) {
+  proved require earlier <= later
+  proved require every id: Id {
+    0 <= credited(times, id) + meter.micros(timeline.held(id, earlier)) <= longest_micros
+  }
+
+  claim every id: Id {
+    credited(times, id) + meter.micros(timeline.held(id, later))
+      == credited(old times, id) + meter.micros(timeline.held(id, earlier))
+  }
+
+  moves = timeline.moves_between(earlier, later)
+  for done, move in moves {
+    invariant every id: Id {
+      before = timeline.held(id, earlier)
+      credited(times, id) + meter.micros(replayed(moves[..done], id, before))
+        == credited(old times, id) + meter.micros(before)
+    }
+
+    if move.removed is some(entry) { credit(edit times, entry.id, meter.reading(entry)) }
+    if move.added is some(entry) { credit(edit times, entry.id, -meter.reading(entry)) }
+  }
+}
+
+// Credits the entries that are present at a moment. Those below the lowest cutoff have no time.
+fn credit_remaining<S: Owned + Copy + Ordered>(
+  edit times: Map<Id, Duration>,
+  meter: Meter<S>,
+  timeline: Timeline<S>,
+  now: Moment,
+) {
+  proved require meter.order == timeline.order()
+  proved require every id: Id {
+    credited(times, id) + meter.micros(timeline.held(id, now)) <= longest_micros
+  }
+
+  claim every id: Id {
+    credited(times, id) == credited(old times, id) + meter.micros(timeline.held(id, now))
+  }
+
+  lowest_cutoff = meter.cutoffs.first() else return
+  standings = timeline.standings_at(now)
+  entries = standings.entries.slice(0, standings.count_through(lowest_cutoff))
+  for done, entry in entries {
+    invariant every id: Id {
+      credited(times, id)
+        == credited(old times, id)
+          + if timeline.held(id, now) is some(held) and entries[..done].has(held) {
+            meter.micros(held)
+          } else {
+            0
+          }
+    }
+
+    credit(edit times, entry.id, meter.reading(entry))
+  }
 }
 
 fn credit(edit times: Map<Id, Duration>, id: Id, time: Duration) {

@@ -32,6 +32,7 @@ pub type Timeline<S: Owned + Copy + Ordered> {
         == (entry.id < @careers.size and @careers[entry.id].at(time) == entry)
     }
   }
+  claim every time: Moment { @versions.at(time).order == @versions.initial.order }
   claim every career in @careers { career.initial is none }
   claim every time: Moment {
     every id, career in @careers {
@@ -67,6 +68,8 @@ pub fn Timeline.new(order: Order, ties: Ties) -> Timeline<S> {
   Timeline { versions: Series.new(Standings.new(order, ties)), careers: [], latest: none }
 }
 
+pub spec fn Timeline.order(self) -> Order { @versions.initial.order }
+
 pub fn Timeline.standings_at(self, time: Moment) -> read Standings<S> { @versions.at(time) }
 
 pub fn Timeline.entry_at(self, id: Id, time: Moment) -> Entry<S>? { @careers[id].at(time) }
@@ -83,6 +86,16 @@ pub spec fn Timeline.counted_rank(self, id: Int, time: Moment) -> Int? {
 
 pub spec fn Timeline.is_in_top(self, id: Int, time: Moment, top: Int) -> Bool {
   @counted_rank(id, time) is some(rank) and rank <= top
+}
+
+// Counts the moments, which are a microsecond apart, at which a key was in the top.
+pub spec fn Timeline.micros_in_top(self, id: Int, from: Moment, until: Moment, top: Int) -> Int {
+  decreases max(0, (until - from).micros())
+  claim 0 <= result <= max(0, (until - from).micros())
+  claim if id >= @careers.size { result == 0 }
+
+  if until <= from { return 0 }
+  @micros_in_top(id, from, until - 1us, top) + Int(@is_in_top(id, until - 1us, top))
 }
 
 pub fn Timeline.rank_at(self, id: Id, time: Moment) -> Int? {

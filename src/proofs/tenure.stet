@@ -1,0 +1,65 @@
+// The terms and lemmas of the proofs about stays and time in the top.
+
+part of tenure
+
+// Whether these periods cover just the moments between two others when a key was in the top.
+spec fn are_stays<S: Owned + Copy + Ordered>(
+  found: [Period],
+  timeline: Timeline<S>,
+  id: Id,
+  from: Moment,
+  until: Moment,
+  top: Rank,
+) -> Bool {
+  are_apart(found) and (every stay in found { stay.until <= until }) and every time: Moment {
+    covers(found, time) == (from <= time < until and timeline.is_in_top(id, time, top))
+  }
+}
+
+spec fn are_in_order<S: Owned + Copy + Ordered>(spans: [Span<S>]) -> Bool {
+  every j, span in spans {
+    every i in 0..j { spans[i].period.until <= span.period.from }
+  }
+}
+
+spec fn Span.admits(self, timeline: Timeline<S>, id: Id) -> Bool {
+  timeline.held(id, @period.from) is some(entry) and not precedes(timeline.order(), @cutoff, entry)
+}
+
+spec fn micros_admitted<S: Owned + Copy + Ordered>(
+  spans: [Span<S>],
+  timeline: Timeline<S>,
+  id: Id,
+) -> Int {
+  claim result >= 0
+
+  spans.sum(span => if span.admits(timeline, id) { span.period.length().micros() } else { 0 })
+}
+
+spec fn credited(times: Map<Id, Duration>, id: Id) -> Int { (times.get(id) else 0s).micros() }
+
+// A key that neither joins nor leaves the top after `middle` gets all of that time, or none of it.
+proof fn steady_time_adds_up<S: Owned + Copy + Ordered>(
+  timeline: Timeline<S>,
+  id: Id,
+  from: Moment,
+  middle: Moment,
+  until: Moment,
+  top: Int,
+) {
+  decreases (until - middle).micros()
+  require from <= middle <= until
+  require every time: Moment {
+    if middle <= time < until {
+      timeline.is_in_top(id, time, top) == timeline.is_in_top(id, middle, top)
+    }
+  }
+
+  claim timeline.micros_in_top(id, from, until, top)
+    == timeline.micros_in_top(id, from, middle, top)
+      + if timeline.is_in_top(id, middle, top) { (until - middle).micros() } else { 0 }
+
+  if middle < until {
+    steady_time_adds_up(timeline, id, from, middle, until - 1us, top)
+  }
+}
