@@ -191,16 +191,40 @@ pub fn Ranking.longest_stay(self, key: K, period: Period, top: Rank = 10) -> Per
 // Returns every key that was at rank `top` or better during a period, with the most time there
 // first.
 pub fn Ranking.ever_in_top(self, period: Period, top: Rank = 10) -> List<Tenure<K>> {
+  claim every key: K {
+    (any held in result { held.key == key }) == @is_ever_in_top(key, period, top)
+  }
+
+  claim @are_tenures(result, period, top)
+
+  proof time_counts_every_moment(self, period, top)
   tenure.totals(@timeline, period, top).map(((id, time)) => Tenure { key: @keys[id], time })
 }
 
 // Returns those that were there for more than half of the period, in one stay or in several.
 pub fn Ranking.mostly_in_top(self, period: Period, top: Rank = 10) -> List<Tenure<K>> {
+  claim every key: K {
+    (any held in result { held.key == key })
+      == (2 * @micros_in_top(key, period, top) > period.length().micros())
+  }
+
+  claim @are_tenures(result, period, top)
+
+  proof time_counts_every_moment(self, period, top)
   @ever_in_top(period, top).filter(held => held.time > period.length() - held.time)
 }
 
 // Returns those that were there for the whole period.
 pub fn Ranking.always_in_top(self, period: Period, top: Rank = 10) -> List<K> {
+  claim every key: K {
+    result.has(key) == (not period.is_empty() and @is_always_in_top(key, period, top))
+  }
+
+  claim every j, key in result {
+    every i in 0..j { @scored_before(result[i], key) }
+  }
+
+  proof time_counts_every_moment(self, period, top)
   @ever_in_top(period, top).filter(held => held.time == period.length()).map(held => held.key)
 }
 
@@ -293,6 +317,36 @@ spec fn Ranking.counted_rank(self, key: K, time: Moment) -> Int? {
 
 spec fn Ranking.is_in_top(self, key: K, time: Moment, top: Int) -> Bool {
   @counted_rank(key, time) is some(rank) and rank <= top
+}
+
+spec fn Ranking.is_ever_in_top(self, key: K, period: Period, top: Int) -> Bool {
+  any time: Moment { period.has(time) and @is_in_top(key, time, top) }
+}
+
+spec fn Ranking.is_always_in_top(self, key: K, period: Period, top: Int) -> Bool {
+  every time: Moment {
+    if period.has(time) { @is_in_top(key, time, top) }
+  }
+}
+
+spec fn Ranking.micros_in_top(self, key: K, period: Period, top: Int) -> Int {
+  id = @ids.get(key) else return 0
+  @timeline.micros_in_top(id, period.from, period.until, top)
+}
+
+// Whether each of these has its key's time in the top, and they're listed longest first.
+spec fn Ranking.are_tenures(self, tenures: [Tenure<K>], period: Period, top: Int) -> Bool {
+  every j, held in tenures {
+    held.time.micros() == @micros_in_top(held.key, period, top) and every i in 0..j {
+      above = tenures[i]
+      above.time > held.time or (above.time == held.time and @scored_before(above.key, held.key))
+    }
+  }
+}
+
+// Whether one key got its first score before another did.
+spec fn Ranking.scored_before(self, key: K, other: K) -> Bool {
+  @ids.get(key) is some(id) and @ids.get(other) is some(later_id) and id < later_id
 }
 
 // Whether this is the rank that the tie rule gives the key, among the scores in force at a moment.

@@ -36,3 +36,20 @@ pub spec fn Ranking.ties_at(self, time: Moment) -> Ties { @timeline.standings_at
 spec fn Ranking.entry_at(self, key: K, time: Moment) -> standings.Entry<S>? {
   @timeline.entry_at(try @ids.get(key), time)
 }
+
+proof fn time_counts_every_moment<K: Key + Owned + Copy, S: Owned + Copy + Ordered>(
+  ranking: Ranking<K, S>,
+  period: Period,
+  top: Int,
+) {
+  decreases period.length().micros()
+  claim every key: K {
+    micros = ranking.micros_in_top(key, period, top)
+    ranking.is_ever_in_top(key, period, top) == (micros > 0)
+      and ranking.is_always_in_top(key, period, top) == (micros == period.length().micros())
+  }
+
+  if not period.is_empty() {
+    time_counts_every_moment(ranking, Period { ..period, until: period.until - 1us }, top)
+  }
+}
