@@ -17,3 +17,15 @@ pub spec fn are_apart(periods: [Period]) -> Bool {
 pub spec fn covers(periods: [Period], time: Moment) -> Bool {
   any period in periods { period.has(time) }
 }
+
+// Periods with gaps between them can only cover a whole one by being it.
+pub proof fn one_covers_all(periods: [Period], whole: Period) {
+  require are_apart(periods), not whole.is_empty()
+  require every time: Moment { covers(periods, time) == whole.has(time) }
+  claim periods == [whole]
+
+  prove covers(periods, whole.from)
+  prove every period in periods {
+    whole.has(period.from) and whole.has(period.until - 1us) and not covers(periods, period.until)
+  }
+}

@@ -301,3 +301,15 @@ pub proof fn longer_hold_ranks_higher(
   counting_finds_positions(standings.order, standings.entries.items(), first)
   counting_finds_positions(standings.order, standings.entries.items(), second)
 }
+
+pub proof fn best_score_ranks_first(standings: Standings<Int>, best: Entry<Int>) {
+  require standings.entries.items().has(best)
+  require every other in standings.entries.items() {
+    other == best or standings.order.beats(best.score, other.score)
+  }
+
+  claim standings.counted_rank(best) == 1
+
+  counting_finds_positions(standings.order, standings.entries.items(), best)
+  counting_finds_positions(standings.order, standings.levels.items(), best)
+}

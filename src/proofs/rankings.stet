@@ -31,10 +31,69 @@ pub proof fn first_to_score_wins_a_tie(
   }
 }
 
+// A key that's behind some other at the end of every batch is never credited with the lead,
+// whatever happened partway through one.
+pub proof fn trailing_key_never_leads(ranking: Ranking<Text>, key: Text, period: Period) {
+  require every time: Moment {
+    if period.has(time) {
+      any rival: Text { ranking.is_ahead(rival, key, time) }
+    }
+  }
+
+  claim ranking.stays(key, period, top: 1).is_empty()
+  claim every held in ranking.ever_in_top(period, top: 1) { held.key != key }
+  claim every stint in ranking.history(key, period) { stint.rank > 1 }
+
+  prove every time: Moment {
+    every rival: Text {
+      if ranking.is_ahead(rival, key, time) { not ranking.is_in_top(key, time, 1) }
+    }
+  } by {
+    behind_is_not_first(ranking, rival, key, time)
+  }
+
+  prove every stay in ranking.stays(key, period, top: 1) { stay.has(stay.from) }
+  prove every stint in ranking.history(key, period) { stint.period.has(stint.period.from) }
+}
+
+// A key that's ahead of all the others at the end of every batch has one unbroken stay in the lead.
+pub proof fn leading_key_keeps_its_stay(ranking: Ranking<Text>, key: Text, period: Period) {
+  require not period.is_empty()
+  require every time: Moment {
+    if period.has(time) { ranking.is_ahead_of_all(key, time) }
+  }
+
+  claim ranking.stays(key, period, top: 1) == [period]
+  claim ranking.always_in_top(period, top: 1).has(key)
+
+  prove every time: Moment {
+    if period.has(time) { ranking.is_in_top(key, time, 1) }
+  } by {
+    ahead_of_all_ranks_first(ranking, key, time)
+  }
+
+  periods.one_covers_all(ranking.stays(key, period, top: 1), period)
+}
+
+// Whether a key has a score, and the other has a worse one or none.
+pub spec fn Ranking.is_ahead(self, key: K, other: K, time: Moment) -> Bool {
+  ours = @entry_at(key, time) else return false
+  theirs = @entry_at(other, time) else return true
+  match @timeline.order() {
+    :highest_first => ours.score > theirs.score
+    :lowest_first => ours.score < theirs.score
+  }
+}
+
+pub spec fn Ranking.is_ahead_of_all(self, key: K, time: Moment) -> Bool {
+  @entry_at(key, time) is not none
+    and every other: K { other == key or @is_ahead(key, other, time) }
+}
+
 pub spec fn Ranking.ties_at(self, time: Moment) -> Ties { @timeline.standings_at(time).ties }
 
 spec fn Ranking.entry_at(self, key: K, time: Moment) -> standings.Entry<S>? {
-  @timeline.entry_at(try @ids.get(key), time)
+  @timeline.held(try @ids.get(key), time)
 }
 
 proof fn time_counts_every_moment<K: Key + Owned + Copy, S: Owned + Copy + Ordered>(
@@ -51,5 +110,29 @@ proof fn time_counts_every_moment<K: Key + Owned + Copy, S: Owned + Copy + Order
 
   if not period.is_empty() {
     time_counts_every_moment(ranking, Period { ..period, until: period.until - 1us }, top)
+  }
+}
+
+proof fn behind_is_not_first(ranking: Ranking<Text>, key: Text, other: Text, time: Moment) {
+  require ranking.is_ahead(key, other, time)
+  claim not ranking.is_in_top(other, time, 1)
+
+  if ranking.entry_at(key, time) is some(ours) and ranking.entry_at(other, time) is some(theirs) {
+    (high, low) = if ours.score > theirs.score { (ours, theirs) } else { (theirs, ours) }
+    standings.better_score_ranks_higher(ranking.timeline.standings_at(time), high, low)
+  }
+}
+
+proof fn ahead_of_all_ranks_first(ranking: Ranking<Text>, key: Text, time: Moment) {
+  require ranking.is_ahead_of_all(key, time)
+  claim ranking.counted_rank(key, time) == 1
+
+  listed = ranking.timeline.standings_at(time)
+  if ranking.entry_at(key, time) is some(best) {
+    prove every entry in listed.entries.items() {
+      entry == best or ranking.is_ahead(key, ranking.keys[entry.id], time)
+    }
+
+    standings.best_score_ranks_first(listed, best)
   }
 }
