@@ -8,6 +8,7 @@ part src/proofs/rankings
 import ./src/history
 import ./src/period as periods
 import ./src/rules
+import ./src/sequence
 import ./src/standings { Id }
 import ./src/tenure
 import ./src/timeline { Timeline }
@@ -72,6 +73,10 @@ pub fn Ranking.record(edit self, now: Moment, changes: [Change<K, S>]) fails Ref
   claim if succeeds { @has_scores_after(changes, old self, now) }
   claim if succeeds { @keys == keys_after(changes, old @keys) }
   claim @continues(old self, now)
+  claim terminates
+
+  // `joined` adds up a tree's size, which could only overflow with more keys than fit in memory.
+  claim never panics except ["deep recursion", sequence.joined]
 
   if @latest() is some(latest) and now < latest { fail :earlier_than(latest) }
   if changes.find_where(has_nan) is some(index) { fail :not_a_number(index) }
@@ -91,11 +96,16 @@ pub fn Ranking.latest(self) -> Moment? { @timeline.latest }
 
 // Returns the score in force at a moment, or none if the key was absent.
 pub fn Ranking.score_at(self, key: K, time: Moment) -> S? {
+  claim terminates
+  claim never panics except ["deep recursion"]
+
   @timeline.score_at(try @ids.get(key), time)
 }
 
 // Returns a key's rank at a moment, where 1 is best, or none if the key was absent.
 pub fn Ranking.rank_at(self, key: K, time: Moment) -> Int? {
+  claim terminates
+  claim never panics except ["deep recursion"]
   claim (result is none) == (@score_at(key, time) is none)
   claim if result is some(rank) { @is_counted_rank(key, time, rank) }
   claim result == @counted_rank(key, time)
@@ -105,6 +115,8 @@ pub fn Ranking.rank_at(self, key: K, time: Moment) -> Int? {
 
 // Counts the keys that were present at a moment.
 pub fn Ranking.size_at(self, time: Moment) -> Size {
+  claim terminates
+  claim never panics except ["deep recursion"]
   claim result == @timeline.standings_at(time).entries.items().size
 
   @timeline.standings_at(time).entries.size()
@@ -114,6 +126,8 @@ pub fn Ranking.size_at(self, time: Moment) -> Size {
 // rows.
 pub fn Ranking.page_at(self, time: Moment, offset: Int, limit: Int) -> List<Row<K, S>> {
   require offset >= 0, limit >= 0
+  claim terminates
+  claim never panics except ["deep recursion"]
   claim result.size == max(0, min(limit, @size_at(time) - offset))
   claim every i, row in result { @is_row(time, offset + i, row) }
 
@@ -133,6 +147,8 @@ pub fn Ranking.page_at(self, time: Moment, offset: Int, limit: Int) -> List<Row<
 // rows.
 pub fn Ranking.top_at(self, time: Moment, top: Rank = 10) -> List<Row<K, S>> {
   spec standings = @timeline.standings_at(time)
+  claim terminates
+  claim never panics except ["deep recursion"]
   claim every i, row in result { @is_row(time, i, row) }
   claim every i, entry in standings.entries.items() {
     (i < result.size) == (standings.counted_rank(entry) <= top)
@@ -144,6 +160,8 @@ pub fn Ranking.top_at(self, time: Moment, top: Rank = 10) -> List<Row<K, S>> {
 // Returns a key's ranks and scores during a period, oldest first. A new stint begins whenever
 // either changes, even if only other keys moved. Time when the key was absent is in no stint.
 pub fn Ranking.history(self, key: K, period: Period) -> List<Stint<S>> {
+  claim terminates
+  claim never panics except ["deep recursion"]
   claim every time: Moment {
     (any stint in result { stint.period.has(time) })
       == (period.has(time) and @score_at(key, time) is not none)
@@ -165,6 +183,8 @@ pub fn Ranking.history(self, key: K, period: Period) -> List<Stint<S>> {
 
 // Returns each unbroken stay at rank `top` or better, oldest first, and cut to fit the period.
 pub fn Ranking.stays(self, key: K, period: Period, top: Rank = 10) -> List<Period> {
+  claim terminates
+  claim never panics except ["deep recursion"]
   claim periods.are_apart(result)
   claim every time: Moment {
     periods.covers(result, time) == (period.has(time) and @is_in_top(key, time, top))
@@ -177,6 +197,8 @@ pub fn Ranking.stays(self, key: K, period: Period, top: Rank = 10) -> List<Perio
 // Returns the longest of a key's stays, and the earliest of those if several are as long.
 pub fn Ranking.longest_stay(self, key: K, period: Period, top: Rank = 10) -> Period? {
   spec all = @stays(key, period, top)
+  claim terminates
+  claim never panics except ["deep recursion"]
   claim (result is none) == all.is_empty()
   claim if result is some(longest) {
     all.has(longest) and every stay in all {
@@ -191,6 +213,8 @@ pub fn Ranking.longest_stay(self, key: K, period: Period, top: Rank = 10) -> Per
 // Returns every key that was at rank `top` or better during a period, with the most time there
 // first.
 pub fn Ranking.ever_in_top(self, period: Period, top: Rank = 10) -> List<Tenure<K>> {
+  claim terminates
+  claim never panics except ["deep recursion"]
   claim every key: K {
     (any held in result { held.key == key }) == @is_ever_in_top(key, period, top)
   }
@@ -203,6 +227,8 @@ pub fn Ranking.ever_in_top(self, period: Period, top: Rank = 10) -> List<Tenure<
 
 // Returns those that were there for more than half of the period, in one stay or in several.
 pub fn Ranking.mostly_in_top(self, period: Period, top: Rank = 10) -> List<Tenure<K>> {
+  claim terminates
+  claim never panics except ["deep recursion"]
   claim every key: K {
     (any held in result { held.key == key })
       == (2 * @micros_in_top(key, period, top) > period.length().micros())
@@ -216,6 +242,8 @@ pub fn Ranking.mostly_in_top(self, period: Period, top: Rank = 10) -> List<Tenur
 
 // Returns those that were there for the whole period.
 pub fn Ranking.always_in_top(self, period: Period, top: Rank = 10) -> List<K> {
+  claim terminates
+  claim never panics except ["deep recursion"]
   claim every key: K {
     result.has(key) == (not period.is_empty() and @is_always_in_top(key, period, top))
   }

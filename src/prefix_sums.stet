@@ -73,7 +73,12 @@ pub fn PrefixSums.total_of_first(self, count: Int) -> Duration {
   total
 }
 
-fn lowest_bit(n: Int) -> Int { n & -n }
+fn lowest_bit(n: Int) -> Int {
+  proved require n > 0
+  claim never panics
+
+  n & -n
+}
 
 // The index of the first item in `sums[n - 1]`.
 spec fn start_of(n: Int) -> Int {
