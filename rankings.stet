@@ -97,7 +97,7 @@ pub fn Ranking.latest(self) -> Moment? { @timeline.latest }
 // Returns the score in force at a moment, or none if the key was absent.
 pub fn Ranking.score_at(self, key: K, time: Moment) -> S? {
   claim terminates
-  claim never panics except ["deep recursion"]
+  claim never panics
 
   @timeline.score_at(try @ids.get(key), time)
 }
@@ -116,7 +116,7 @@ pub fn Ranking.rank_at(self, key: K, time: Moment) -> Int? {
 // Counts the keys that were present at a moment.
 pub fn Ranking.size_at(self, time: Moment) -> Size {
   claim terminates
-  claim never panics except ["deep recursion"]
+  claim never panics
   claim result == @timeline.standings_at(time).entries.items().size
 
   @timeline.standings_at(time).entries.size()

@@ -23,9 +23,4 @@ pub proof fn one_covers_all(periods: [Period], whole: Period) {
   require are_apart(periods), not whole.is_empty()
   require every time: Moment { covers(periods, time) == whole.has(time) }
   claim periods == [whole]
-
-  prove covers(periods, whole.from)
-  prove every period in periods {
-    whole.has(period.from) and whole.has(period.until - 1us) and not covers(periods, period.until)
-  }
 }

@@ -36,7 +36,6 @@ pub fn PrefixSums.add(edit self, index: Int, amount: Duration) {
   var count = index + 1
   while count <= @sums.size {
     decreases @sums.size - count
-    invariant @sums.size == old @sums.size
     invariant index < count <= 1 << 57 and start_of(count) <= index
     invariant every i, sum in @sums {
       sum.micros()
@@ -48,7 +47,6 @@ pub fn PrefixSums.add(edit self, index: Int, amount: Duration) {
       skipped_sums_start_later(count, skipped)
     }
 
-    proof next_sum_starts_no_later(count)
     @sums[count - 1] += amount
     count += lowest_bit(count)
   }
@@ -86,11 +84,6 @@ spec fn start_of(n: Int) -> Int {
   claim 0 <= result < n
 
   n - lowest_bit(n)
-}
-
-proof fn next_sum_starts_no_later(n: Size) {
-  require n > 0
-  claim start_of(n + lowest_bit(n)) <= start_of(n)
 }
 
 proof fn skipped_sums_start_later(n: Size, skipped: Int) {

@@ -297,9 +297,6 @@ pub proof fn longer_hold_ranks_higher(
   require standings.ties == :first_to_score, standings.entries.items().has(first)
   require first.score == second.score, first.since < second.since
   claim standings.counted_rank(first) < standings.counted_rank(second)
-
-  counting_finds_positions(standings.order, standings.entries.items(), first)
-  counting_finds_positions(standings.order, standings.entries.items(), second)
 }
 
 pub proof fn best_score_ranks_first(standings: Standings<Int>, best: Entry<Int>) {
@@ -311,5 +308,4 @@ pub proof fn best_score_ranks_first(standings: Standings<Int>, best: Entry<Int>)
   claim standings.counted_rank(best) == 1
 
   counting_finds_positions(standings.order, standings.entries.items(), best)
-  counting_finds_positions(standings.order, standings.levels.items(), best)
 }

@@ -36,7 +36,6 @@ proof fn row_outside_stays<S: Owned + Copy + Ordered>(
     counting_finds_positions(a.order, ours, entry)
     counting_finds_positions(a.order, theirs, entry)
     prove theirs.has(entry)
-    prove theirs.get(position) == entry
     prove a.counted_rank(entry) == b.counted_rank(entry)
   }
 }
@@ -62,6 +61,8 @@ proof fn counts_agree<T: Exact, K: Exact + Equal>(
   claim a.count(passes) == b.count(passes)
 
   outcome = are_among(a, b, key, passes, true) and are_among(b, a, key, passes, true)
+
+  // Neither count is greater than the other.
   count_is_no_greater(a, b, key, passes, outcome)
   count_is_no_greater(b, a, key, passes, outcome)
 }

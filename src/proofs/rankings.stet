@@ -53,7 +53,6 @@ pub proof fn trailing_key_never_leads(ranking: Ranking<Text>, key: Text, period:
   }
 
   prove every stay in ranking.stays(key, period, top: 1) { stay.has(stay.from) }
-  prove every stint in ranking.history(key, period) { stint.period.has(stint.period.from) }
 }
 
 // A key that's ahead of all the others at the end of every batch has one unbroken stay in the lead.

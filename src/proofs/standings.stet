@@ -43,7 +43,6 @@ pub proof fn same_rows_have_same_top<S: Owned + Copy + Ordered>(
     every position in 0..=edge { a.row_at(position) == b.row_at(position) }
   claim a.has_same_top(b, top)
 
-  prove a.row_at(edge) == b.row_at(edge)
   prove every i, entry in b.entries.items() {
     if i >= edge { b.counted_rank(entry) > top }
   } by {
@@ -58,15 +57,6 @@ proof fn ranks_are_in_order<S: Owned + Copy + Ordered>(
 ) {
   require not precedes(standings.order, second, first)
   claim standings.counted_rank(first) <= standings.counted_rank(second)
-
-  counted = if standings.ties == :dense {
-    standings.levels.items()
-  } else {
-    standings.entries.items()
-  }
-
-  counting_finds_positions(standings.order, counted, first)
-  counting_finds_positions(standings.order, counted, second)
 }
 
 proof fn count_is_boundary<T: Exact>(items: [T], passes: fn(T) -> Bool) {
