@@ -60,6 +60,7 @@ pub fn Ranking.new(ties: Ties, order: Order = :highest_first) -> Ranking<K, S> {
   }
 
   claim every time: Moment { result.timeline.standings_at(time).has_rules(order, ties) }
+  claim result.latest() is none and result.keys.is_empty()
 
   Ranking { keys: [], ids: Map(), timeline: Timeline.new(order, ties) }
 }

@@ -289,13 +289,15 @@ pub proof fn better_score_ranks_higher(
   counting_finds_positions(standings.order, counted, low)
 }
 
+// This spells out who wins a tie, so that it doesn't depend on `precedes` being right.
 pub proof fn longer_hold_ranks_higher(
   standings: Standings<Int>,
   first: Entry<Int>,
   second: Entry<Int>,
 ) {
   require standings.ties == :first_to_score, standings.entries.items().has(first)
-  require first.score == second.score, first.since < second.since
+  require first.score == second.score
+  require first.since < second.since or (first.since == second.since and first.id < second.id)
   claim standings.counted_rank(first) < standings.counted_rank(second)
 }
 
