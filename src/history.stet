@@ -13,7 +13,7 @@ pub fn stints<S: Owned + Copy + Ordered>(
   id: Id,
   period: Period,
 ) -> List<Stint<S>> {
-  proved require id < timeline.careers.size
+  require id < timeline.careers.size
   claim is_history(result, timeline, id, period.from, period.until) and are_separate(result)
 
   var found = List<Stint<S>>(), rest = period

@@ -27,7 +27,7 @@ pub fn Meter.new(order: Order, take cutoffs: List<Entry<S>>) -> Meter<S> {
 }
 
 // Lets time pass with one of the meter's cutoffs as the last entry in the top.
-pub fn Meter.run(edit self, cutoff: Entry<S>, time: Duration) {
+internal fn Meter.run(edit self, cutoff: Entry<S>, time: Duration) {
   proved require @cutoffs.has(cutoff)
   proved require 0 <= time.micros() <= longest_micros - @elapsed_micros()
   claim @order == old @order and @cutoffs == old @cutoffs

@@ -24,7 +24,7 @@ pub fn PrefixSums.new(size: Size) -> PrefixSums {
   }
 }
 
-pub fn PrefixSums.add(edit self, index: Int, amount: Duration) {
+internal fn PrefixSums.add(edit self, index: Int, amount: Duration) {
   require 0 <= index < @sums.size
   proved require amount >= 0s
     and every total in @totals { total + amount.micros() <= longest_micros }
@@ -55,7 +55,7 @@ pub fn PrefixSums.add(edit self, index: Int, amount: Duration) {
     proof_only(@totals[..=index] + @totals[index + 1..].map(total => total + amount.micros()))
 }
 
-pub fn PrefixSums.total_of_first(self, count: Int) -> Duration {
+internal fn PrefixSums.total_of_first(self, count: Int) -> Duration {
   proved require 0 <= count < @totals.size
   claim result.micros() == @totals[count]
 

@@ -48,7 +48,7 @@ fn Series.after_steps(self, count: Int) -> read T {
 }
 
 // Sets the value from a moment on. A value that was set at that same moment leaves no trace.
-pub fn Series.set(edit self, since: Moment, take value: T) {
+internal fn Series.set(edit self, since: Moment, take value: T) {
   proved require @is_settled_by(since)
   claim @is_settled_by(since)
   claim every time: Moment {

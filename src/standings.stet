@@ -40,7 +40,7 @@ pub fn Standings.new(order: Order, ties: Ties) -> Standings<S> {
   Standings { order, ties, entries: Sequence.new(), levels: Sequence.new() }
 }
 
-pub fn Standings.add(edit self, entry: Entry<S>) {
+internal fn Standings.add(edit self, entry: Entry<S>) {
   proved require not @entries.items().has(entry)
   claim @order == old @order and @ties == old @ties
   claim every other: Entry<S> {
@@ -54,7 +54,7 @@ pub fn Standings.add(edit self, entry: Entry<S>) {
   @entries.insert(count_before(@order, @entries, entry), entry)
 }
 
-pub fn Standings.remove(edit self, entry: Entry<S>) {
+internal fn Standings.remove(edit self, entry: Entry<S>) {
   proved require @entries.items().has(entry)
   claim @order == old @order and @ties == old @ties
   claim every other: Entry<S> {
@@ -148,7 +148,7 @@ fn Standings.place_count(self) -> Size {
 
 // Returns the positions whose entry or rank may differ from the standings before one key moved.
 // `from` and `to` are its old and new scores, or are both its one score if it arrived or left.
-pub fn Standings.disturbed_since(self, before: Standings<S>, from: S, to: S) -> Positions {
+internal fn Standings.disturbed_since(self, before: Standings<S>, from: S, to: S) -> Positions {
   proved require @differs_only_between(before, from, to)
   claim every position: Int {
     result.has(position) or @row_at(position) == before.row_at(position)

@@ -16,7 +16,7 @@ pub fn stays<S: Owned + Copy + Ordered>(
   period: Period,
   top: Rank,
 ) -> List<Period> {
-  proved require id < timeline.careers.size
+  require id < timeline.careers.size
   claim are_stays(result, timeline, id, period.from, period.until, top)
 
   var found = List<Period>(), rest = period

@@ -105,7 +105,7 @@ pub fn Timeline.rank_at(self, id: Id, time: Moment) -> Int? {
 }
 
 // Returns the moves that turned the standings at one moment into those at a later one.
-pub fn Timeline.moves_between(self, earlier: Moment, later: Moment) -> [Move<S>] {
+internal fn Timeline.moves_between(self, earlier: Moment, later: Moment) -> [Move<S>] {
   proved require earlier <= later
   claim every id: Id {
     is_chain(result, id, @held(id, earlier))
@@ -158,7 +158,7 @@ pub fn Timeline.add_id(edit self) -> Id {
 }
 
 pub fn Timeline.advance_to(edit self, now: Moment) {
-  proved require is_open(@latest, now)
+  require (@latest else now) <= now
 
   @latest = now
 }
@@ -166,7 +166,7 @@ pub fn Timeline.advance_to(edit self, now: Moment) {
 // Gives a key a score from now on, or removes it if the score is none. All the changes at one
 // moment go into a single version, so no state between two of them is kept.
 pub fn Timeline.set_score(edit self, id: Id, now: Moment, score: S?) {
-  proved require id < @careers.size and @latest == now
+  require id < @careers.size and @latest == now
   claim @latest == old @latest and @careers.size == old @careers.size
   claim every time: Moment {
     every other in 0..@careers.size {
