@@ -1,5 +1,5 @@
 // Laws about several calls, in a user's terms. This file is only here for its proofs.
-import ./rankings { Change, Ranking }
+import ./rankings { Change, Period, Ranking }
 
 // Whatever a batch holds, and whether or not it's accepted, an earlier rank stays as it was.
 pub fn rank_after_recording(
@@ -23,4 +23,13 @@ pub fn record_ints(edit ranking: Ranking<Text>, now: Moment, changes: [Change<Te
   claim fails == ((old ranking).latest() is some(latest) and now < latest)
 
   ranking.record(now, changes)
+}
+
+// A generic call is only proved for the types that the package gives it. Nothing else asks these
+// questions about Text keys.
+pub fn ask_about_text_keys(ranking: Ranking<Text>, key: Text, period: Period) {
+  _ = ranking.size_at(period.from)
+  _ = ranking.top_at(period.from)
+  _ = ranking.longest_stay(key, period)
+  _ = ranking.mostly_in_top(period)
 }

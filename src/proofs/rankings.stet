@@ -31,7 +31,7 @@ pub proof fn first_to_score_wins_a_tie(
   }
 }
 
-// A key that's behind some other at the end of every batch is never credited with the lead,
+// A key that's behind some other throughout a period is never credited with the lead,
 // whatever happened partway through one.
 pub proof fn trailing_key_never_leads(ranking: Ranking<Text>, key: Text, period: Period) {
   require every time: Moment {
@@ -55,7 +55,7 @@ pub proof fn trailing_key_never_leads(ranking: Ranking<Text>, key: Text, period:
   prove every stay in ranking.stays(key, period, top: 1) { stay.has(stay.from) }
 }
 
-// A key that's ahead of all the others at the end of every batch has one unbroken stay in the lead.
+// A key that's ahead of all the others throughout a period has one unbroken stay in the lead.
 pub proof fn leading_key_keeps_its_stay(ranking: Ranking<Text>, key: Text, period: Period) {
   require not period.is_empty()
   require every time: Moment {
