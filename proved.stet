@@ -25,9 +25,10 @@ pub fn record_ints(edit ranking: Ranking<Text>, now: Moment, changes: [Change<Te
   ranking.record(now, changes)
 }
 
-// A generic call is only proved for the types that the package gives it. Nothing else asks these
-// questions about Text keys.
-pub fn ask_about_text_keys(ranking: Ranking<Text>, key: Text, period: Period) {
+// A generic call is only proved for the types that the package gives it. Nothing else makes these
+// calls with Text keys.
+pub fn call_with_text_keys(ranking: Ranking<Text>, key: Text, period: Period) {
+  _ = Ranking<Text>.new(:competition)
   _ = ranking.size_at(period.from)
   _ = ranking.top_at(period.from)
   _ = ranking.longest_stay(key, period)
