@@ -81,6 +81,24 @@ test "a tie isn't lost by repeating a score, or by leaving it only partway throu
   expect chart.rank_at("ann", hour(6)) == 2
 }
 
+test "a key that came and went within a batch doesn't win a later tie by it" {
+  var chart = Ranking<Text>.new(:first_to_score)
+  chart.record(hour(0), [:set("bo", 1), :remove("bo")])
+  chart.record(hour(1), [:set("ann", 2)])
+  chart.record(hour(2), [:set("ann", 5), :set("bo", 5)])
+  expect chart.stays("ann", hours(1, 9), top: 1) == [hours(1, 9)]
+  expect chart.rank_at("bo", hour(2)) == 2
+}
+
+test "newcomers who tie are listed by the changes that gave them the scores that they kept" {
+  var chart = Ranking<Text>.new(:first_to_score)
+  chart.record(hour(0), [:set("bo", 1), :set("ann", 5), :set("bo", 5)])
+  expect chart.rank_at("ann", hour(0)) == 1
+
+  chart.record(hour(0), [:set("ann", 5)])
+  expect chart.rank_at("ann", hour(0)) == 1
+}
+
 fn tied_chart(ties: Ties) -> Ranking<Text> {
   var chart = Ranking<Text>.new(ties)
   chart.record(hour(0), [:set("ann", 9), :set("bo", 7), :set("cy", 7), :set("di", 5)])
