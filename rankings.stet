@@ -11,7 +11,7 @@ import ./src/rules
 import ./src/sequence
 import ./src/standings { Id }
 import ./src/tenure
-import ./src/timeline { Timeline }
+import ./src/timeline { Timeline, are_in_order_of_arrival }
 
 pub type Order = rules.Order
 pub type Period = periods.Period
@@ -53,6 +53,8 @@ pub type Ranking<K: Key + Owned + Copy, S: Owned + Copy + Ordered = Int> {
   claim @keys.size == @timeline.careers.size
   claim every id, key in @keys { @ids.get(key) == id }
   claim every key, id in @ids { id < @keys.size and @keys[id] == key }
+  // Ids settle a tie that nothing else does, so only a score that took effect earns an early one.
+  claim are_in_order_of_arrival(@timeline.careers)
 
 pub fn Ranking.new(ties: Ties, order: Order = :highest_first) -> Ranking<K, S> {
   claim every key: K {

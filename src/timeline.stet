@@ -201,6 +201,26 @@ fn Timeline.entry_for(self, id: Id, now: Moment, score: S) -> Entry<S> {
   Frozen.of(Held { id, score, since: now })
 }
 
+// Returns the first moment at which a key had a score, or none if it never did.
+pub spec fn arrival<S: Owned + Copy + Ordered>(career: Series<Entry<S>?>) -> Moment? {
+  claim if result is some(first) { career.at(first) is not none }
+  claim every time: Moment {
+    if career.at(time) is not none { result is some(first) and first <= time }
+  }
+
+  career.steps.first_where(step => step.value is not none)?.since
+}
+
+pub spec fn are_in_order_of_arrival<S: Owned + Copy + Ordered>(
+  careers: [Series<Entry<S>?>],
+) -> Bool {
+  every j in 0..careers.size {
+    every i in 0..j {
+      if arrival(careers[i]) is some(first) and arrival(careers[j]) is some(next) { first <= next }
+    }
+  }
+}
+
 // Whether something may still be recorded at this time.
 pub spec fn is_open(latest: Moment?, time: Moment) -> Bool { (latest else time) <= time }
 

@@ -26,16 +26,29 @@ pub fn Model.score_at(self, key: K, time: Moment) -> S? {
   found
 }
 
-// Every key, in the order that they first got a score.
+// Every key, in the order of their first scores that took effect, and then those that had none.
 pub fn Model.keys(self) -> List<K> {
   var keys = List<K>()
-  for batch in @batches {
-    for change in batch.changes {
-      if change is :set(key, _) { _ = keys.push_unique(key) }
+  for together in @batches.chunks_by(batch => batch.time) {
+    changes = together.flat_map(batch => batch.changes)
+    for i, change in changes {
+      :set(key, _) = change else continue
+      is_overridden = changes[i..].any(later => key_of(later) == key and later != change)
+      if not is_overridden { _ = keys.push_unique(key) }
     }
   }
 
+  for batch in @batches {
+    for change in batch.changes { _ = keys.push_unique(key_of(change)) }
+  }
+
   keys
+}
+
+fn key_of<K: Copy, S>(change: Change<K, S>) -> K {
+  match change {
+    :set(key, _) | :remove(key) => key
+  }
 }
 
 pub fn Model.rows_at(self, time: Moment) -> List<Row<K, S>> {

@@ -31,6 +31,40 @@ pub proof fn first_to_score_wins_a_tie(
   }
 }
 
+// If two keys reach a score at the same moment, the one that was in the ranking before the other
+// had ever been ranks higher. This goes by `score_at`, so a score that existed only partway through
+// a batch can't decide it.
+pub proof fn first_to_arrive_wins_a_dead_heat(
+  ranking: Ranking<Text>,
+  veteran: Text,
+  rival: Text,
+  earlier: Moment,
+  now: Moment,
+) {
+  require ranking.ties_at(now) == :first_to_score, ranking.score_at(veteran, earlier) is not none
+  require every time: Moment {
+    if time <= earlier { ranking.score_at(rival, time) is none }
+  }
+
+  score = ranking.score_at(rival, now)
+
+  require ranking.score_at(veteran, now) == score
+  require ranking.score_at(veteran, now - 1us) != score, ranking.score_at(rival, now - 1us) != score
+
+  claim if ranking.rank_at(rival, now) is some(lower) {
+    ranking.rank_at(veteran, now) is some(higher) and higher < lower
+  }
+
+  if ranking.entry_at(veteran, now) is some(first)
+      and ranking.entry_at(rival, now) is some(second) {
+    prove first.since == now and second.since == now
+    prove timeline.arrival(ranking.timeline.careers[first.id]) is some(time) and time <= earlier
+    prove timeline.arrival(ranking.timeline.careers[second.id]) is some(time) and earlier < time
+    prove first.id < second.id
+    standings.longer_hold_ranks_higher(ranking.timeline.standings_at(now), first, second)
+  }
+}
+
 // A key that's behind some other throughout a period is never credited with the lead,
 // whatever happened partway through one.
 pub proof fn trailing_key_never_leads(ranking: Ranking<Text>, key: Text, period: Period) {
