@@ -15,7 +15,7 @@
 
 ## Other rules
 - A batch at the same moment as the latest one becomes part of it.
-- If a batch names a key more than once, the last change counts.
+- If a batch names a key more than once, the last change counts. Setting the score that a key already has does nothing, and -0.0 is the same score as 0.0.
 - Removing a key that's absent does nothing. A batch that changes nothing still counts as the latest.
 - A key that ends a batch with the score that it had before has held that score without a break.
 - The ranking is empty before the first batch, and the latest state lasts forever. So a period that reaches into the future credits today's holders with that time.

@@ -11,7 +11,7 @@ import ./src/rules
 import ./src/sequence
 import ./src/standings { Id }
 import ./src/tenure
-import ./src/timeline { Timeline, are_in_order_of_arrival }
+import ./src/timeline { Timeline, are_in_order_of_arrival, arrival }
 
 pub type Order = rules.Order
 pub type Period = periods.Period
@@ -45,13 +45,17 @@ pub Refusal is Shown {
 // A ranking of keys K by scores S, with all of its past. A score is anything that has `<`, such as
 // an Int, a float, a Duration, or a tuple of points and goal difference.
 pub type Ranking<K: Key + Owned + Copy, S: Owned + Copy + Ordered = Int> {
-  // Every key that has ever had a score, by id.
+  // The key that each id was given to. An id is abandoned if its first score is overridden.
   keys: List<K>,
   ids: Map<K, Id>,
   timeline: Timeline<S>,
 }
   claim @keys.size == @timeline.careers.size
-  claim every id, key in @keys { @ids.get(key) == id }
+  // A key goes by the last id that it was given, and its earlier ones never had a score.
+  claim every id, key in @keys { @ids.get(key) is some(current) and id <= current }
+  claim every id, key in @keys {
+    @ids.get(key) == id or every time: Moment { @timeline.careers[id].at(time) is none }
+  }
   claim every key, id in @ids { id < @keys.size and @keys[id] == key }
   // Ids settle a tie that nothing else does, so only a score that took effect earns an early one.
   claim are_in_order_of_arrival(@timeline.careers)
@@ -74,7 +78,7 @@ pub fn Ranking.record(edit self, now: Moment, changes: [Change<K, S>]) fails Ref
   claim if (old self).latest() is some(latest) and now < latest { fails :earlier_than(latest) }
   claim if fails { identical(self, old self) } else { @latest() == now }
   claim if succeeds { @has_scores_after(changes, old self, now) }
-  claim if succeeds { @keys == keys_after(changes, old @keys) }
+  claim if succeeds { @keys == keys_after(changes, old self, now) }
   claim @continues(old self, now)
   claim terminates
 
@@ -88,7 +92,7 @@ pub fn Ranking.record(edit self, now: Moment, changes: [Change<K, S>]) fails Ref
   for done, change in changes {
     invariant @latest() == now and @continues(old self, now)
     invariant @has_scores_after(changes[..done], old self, now)
-    invariant @keys == keys_after(changes[..done], old @keys)
+    invariant @keys == keys_after(changes[..done], old self, now)
 
     @apply(now, change)
   }
@@ -262,31 +266,68 @@ pub fn Ranking.always_in_top(self, period: Period, top: Rank = 10) -> List<K> {
 fn Ranking.apply(edit self, now: Moment, change: Change<K, S>) {
   proved require @latest() == now
   claim @latest() == now and @continues(old self, now)
-  claim @keys == change.with_new_key(old @keys)
+  claim if change is :set(key, score)
+      and (old self).is_newcomer(key, now)
+      and (old self).score_at(key, now) != score {
+    @keys == old @keys + [key]
+  } else {
+    @keys == old @keys
+  }
+
   claim every key: K {
     every time: Moment {
-      if time >= now {
-        @score_at(key, time) == change.outcome(key, (old self).score_at(key, time))
-      }
+      before = (old self).score_at(key, time)
+      @score_at(key, time) == if time >= now { change.outcome(key, before) } else { before }
     }
   }
 
   match change {
-    :set(key, score) => {
-      id = @id_for(key)
-      @timeline.set_score(id, now, score)
+    :set(key, score) => if @score_at(key, now) != score {
+      // A newcomer starts afresh, so that a score which never takes effect can't win it a tie.
+      if not @has_arrived_before(key, now) {
+        @set_score(key, now, none)
+        @give_new_id(key)
+      }
+
+      @set_score(key, now, score)
     }
-    :remove(key) => if @ids.get(key) is some(id) { @timeline.set_score(id, now, none) }
+    :remove(key) => @set_score(key, now, none)
   }
 }
 
-// Returns a key's id, which it's given now if it's new.
-fn Ranking.id_for(edit self, key: K) -> Id {
-  if @ids.get(key) is some(known) { return known }
-  id = @timeline.add_id()
+fn Ranking.has_arrived_before(self, key: K, now: Moment) -> Bool {
+  claim result == not @is_newcomer(key, now)
+
+  @ids.get(key) is some(id) and arrival(@timeline.careers[id]) is some(time) and time < now
+}
+
+fn Ranking.set_score(edit self, key: K, now: Moment, score: S?) {
+  proved require @latest() == now
+  proved require score is none or not @is_newcomer(key, now) or @ids.get(key) == @keys.size - 1
+  claim @latest() == now and @continues(old self, now) and @keys == old @keys
+  claim every other: K {
+    every time: Moment {
+      @score_at(other, time)
+        == if other == key and time >= now { score } else { (old self).score_at(other, time) }
+    }
+  }
+
+  id = @ids.get(key) else return
+  spec before = @timeline.careers
+  @timeline.set_score(id, now, score)
+  proof timeline.arrivals_stay_in_order(before, @timeline.careers, id, now)
+}
+
+fn Ranking.give_new_id(edit self, key: K) {
+  proved require every time: Moment { @score_at(key, time) is none }
+  claim @keys == old @keys + [key] and @ids.get(key) == @keys.size - 1
+  claim @latest() == (old self).latest() and every now: Moment { @continues(old self, now) }
+  claim every other: K {
+    every time: Moment { @score_at(other, time) == (old self).score_at(other, time) }
+  }
+
+  @ids[key] = @timeline.add_id()
   @keys.push(key)
-  @ids[key] = id
-  id
 }
 
 // A NaN is neither better nor worse than any score, so it has no place in the order.
@@ -295,7 +336,7 @@ fn has_nan<K, S: Ordered>(change: Change<K, S>) -> Bool {
 }
 
 // Whether, from now on, each key has the score that some changes to an earlier ranking left it
-// with.
+// with, and until now the one that it had there.
 spec fn Ranking.has_scores_after(
   self,
   changes: [Change<K, S>],
@@ -304,9 +345,8 @@ spec fn Ranking.has_scores_after(
 ) -> Bool {
   every key: K {
     every time: Moment {
-      if time >= now {
-        @score_at(key, time) == score_after(changes, key, earlier.score_at(key, time))
-      }
+      before = earlier.score_at(key, time)
+      @score_at(key, time) == if time >= now { score_after(changes, key, before) } else { before }
     }
   }
 }
@@ -325,14 +365,25 @@ spec fn Change.outcome<K: Key, S: Copy>(self, key: K, before: S?) -> S? {
   }
 }
 
-// The keys in the order that they first got a score, which settles a tie that nothing else does.
-spec fn keys_after<K: Key + Copy, S>(changes: [Change<K, S>], before: [K]) -> [K] {
-  last = changes.last() else return before
-  last.with_new_key(keys_after(changes[..changes.size - 1], before))
+// The keys by id, which settles a tie that nothing else does. A newcomer goes to the end whenever
+// its score changes.
+spec fn keys_after<K: Key + Owned + Copy, S: Owned + Copy + Ordered>(
+  changes: [Change<K, S>],
+  earlier: Ranking<K, S>,
+  now: Moment,
+) -> [K] {
+  last = changes.last() else return earlier.keys
+  rest = changes[..changes.size - 1]
+  keys = keys_after(rest, earlier, now)
+  :set(key, score) = last else return keys
+  is_repeat = score_after(rest, key, earlier.score_at(key, now)) == score
+  if earlier.is_newcomer(key, now) and not is_repeat { keys + [key] } else { keys }
 }
 
-spec fn Change.with_new_key<K: Key + Copy, S>(self, keys: [K]) -> [K] {
-  if self is :set(key, _) and not keys.has(key) { keys + [key] } else { keys }
+spec fn Ranking.is_newcomer(self, key: K, now: Moment) -> Bool {
+  every time: Moment {
+    if time < now { @score_at(key, time) is none }
+  }
 }
 
 // Whether this ranking has an earlier one's rules, and agrees with it about all that came before

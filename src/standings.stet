@@ -5,7 +5,7 @@ part proofs/disturbed, proofs/standings
 import ./rules { Order, Rank, Ties }
 import ./sequence { Sequence }
 
-// Stands for a key. Keys are numbered in the order that they first got a score.
+// Stands for a key. Keys are numbered in the order of their first scores that took effect.
 pub type Id = Size
 
 // A key's score, and the moment from which it has held that score without a break.

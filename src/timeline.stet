@@ -93,6 +93,7 @@ pub spec fn Timeline.micros_in_top(self, id: Int, from: Moment, until: Moment, t
   decreases max(0, (until - from).micros())
   claim 0 <= result <= max(0, (until - from).micros())
   claim if id >= @careers.size { result == 0 }
+  claim result == 0 or any time: Moment { @held(id, time) is not none }
 
   if until <= from { return 0 }
   @micros_in_top(id, from, until - 1us, top) + Int(@is_in_top(id, until - 1us, top))
@@ -202,7 +203,8 @@ fn Timeline.entry_for(self, id: Id, now: Moment, score: S) -> Entry<S> {
 }
 
 // Returns the first moment at which a key had a score, or none if it never did.
-pub spec fn arrival<S: Owned + Copy + Ordered>(career: Series<Entry<S>?>) -> Moment? {
+pub fn arrival<S: Owned + Copy + Ordered>(career: Series<Entry<S>?>) -> Moment? {
+  require career.initial is none
   claim if result is some(first) { career.at(first) is not none }
   claim every time: Moment {
     if career.at(time) is not none { result is some(first) and first <= time }
@@ -214,7 +216,7 @@ pub spec fn arrival<S: Owned + Copy + Ordered>(career: Series<Entry<S>?>) -> Mom
 pub spec fn are_in_order_of_arrival<S: Owned + Copy + Ordered>(
   careers: [Series<Entry<S>?>],
 ) -> Bool {
-  every j in 0..careers.size {
+  (every career in careers { career.initial is none }) and every j in 0..careers.size {
     every i in 0..j {
       if arrival(careers[i]) is some(first) and arrival(careers[j]) is some(next) { first <= next }
     }

@@ -85,3 +85,34 @@ proof fn chain_splits<S: Owned + Copy + Ordered>(moves: [Move<S>], first: Int, e
 
   if first < end { chain_splits(moves, first, end - 1, id) }
 }
+
+// A change to one career from now on keeps the order, unless it brings in a key that isn't the
+// last.
+pub proof fn arrivals_stay_in_order<S: Owned + Copy + Ordered>(
+  before: [Series<Entry<S>?>],
+  after: [Series<Entry<S>?>],
+  id: Id,
+  now: Moment,
+) {
+  require id < before.size == after.size, are_in_order_of_arrival(before)
+  require every career in before { career.is_settled_by(now) }
+  require every career in after { career.initial is none }
+  require every other in 0..before.size {
+    every time: Moment {
+      if other != id or time < now {
+        (after[other].at(time) is none) == (before[other].at(time) is none)
+      }
+    }
+  }
+
+  require id == before.size - 1
+    or (any time: Moment { time < now and before[id].at(time) is not none })
+    or (every time: Moment { time < now or after[id].at(time) is none })
+  claim are_in_order_of_arrival(after)
+
+  prove every other in 0..before.size {
+    other == id or arrival(after[other]) == arrival(before[other])
+  }
+
+  prove every career in before { (arrival(career) else now) <= now }
+}
