@@ -1,0 +1,62 @@
+#!/bin/sh
+# Releases a new program that has claims of its own about each of the package's calls.
+#
+# Such a program proves the package's claims again, for its own types and without proofs/found/. So
+# this fails if one of them only passes here by a saved search. Run it from the package's folder.
+set -eu
+
+package=$PWD
+scratch=$(mktemp -d)
+trap 'rm -rf "$scratch"' EXIT
+
+stet new "$scratch/app" tool empty
+cd "$scratch/app"
+stet add "$package" local/rankings
+rm -f src/main.tests
+
+cat > src/main.stet <<'END'
+import local/rankings { Period, Ranking }
+
+fn award<K: Key + Owned + Copy, S: Owned + Copy + Ordered>(
+  edit chart: Ranking<K, S>,
+  now: Moment,
+  key: K,
+  score: S,
+) {
+  claim if succeeds { chart.latest() == now }
+
+  chart.record(now, [:set(key, score)])
+}
+
+fn count_mentions<K: Key + Owned + Copy, S: Owned + Copy + Ordered>(
+  chart: Ranking<K, S>,
+  key: K,
+  period: Period,
+) -> List<Int> {
+  claim never panics except ["deep recursion"]
+
+  [
+    Int(chart.rank_at(key, period.from) is not none),
+    chart.top_at(period.from).size,
+    chart.history(key, period).size,
+    Int(chart.longest_stay(key, period) is not none),
+    chart.mostly_in_top(period).size,
+    chart.always_in_top(period).size,
+  ]
+}
+
+fn describe<K: Key + Owned + Copy, S: Owned + Copy + Ordered>(key: K, score: S) {
+  period = Period { from: Moment.epoch(), until: Moment.epoch() + 1h }
+  var chart = Ranking<K, S>.new(:dense)
+  award(edit chart, period.from, key, score)
+  Console.print("{count_mentions(chart, key, period)}")
+}
+
+fn main() {
+  describe<Text, Int>("ann", 1)
+}
+END
+
+stet release
+out/main | sort -u > answers
+echo "[1, 1, 1, 1, 1, 1]" | diff - answers
