@@ -54,15 +54,7 @@ pub type Timeline<S: Owned + Copy + Ordered> {
   claim account_for_rows(@moves, @versions)
   // Replaying the moves up to a moment gives each key the entry that it had then.
   claim every id: Id { is_chain(@moves, id, none) }
-  claim every time: Moment {
-    every count in 0..=@moves.size {
-      if are_first_by(@moves, count, time) {
-        every id: Id {
-          replayed(@moves[..count], id, none) == entry_in(@careers, id, time)
-        }
-      }
-    }
-  }
+  claim replay_to(@moves, @careers)
 
 pub fn Timeline.new(order: Order, ties: Ties) -> Timeline<S> {
   Timeline { versions: Series.new(Standings.new(order, ties)), careers: [], latest: none }
@@ -191,6 +183,9 @@ pub fn Timeline.set_score(edit self, id: Id, now: Moment, score: S?) {
   @moves.push(Move { time: now, removed: previous, added: entry, disturbed })
   @versions.set(now, standings)
   @careers[id].set(now, entry)
+
+  // The prover can't find this from scratch, as an importer's release would have to.
+  proof replay_follows_move(old @moves, @moves[@moves.size - 1], old @careers, @careers, id)
 }
 
 // A key that ends a batch with the score that it had before keeps its place among its equals,

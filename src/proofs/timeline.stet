@@ -59,6 +59,57 @@ pub spec fn replayed<S: Owned + Copy + Ordered>(
   if last.is_about(id) { last.added } else { replayed(moves[..moves.size - 1], id, before) }
 }
 
+spec fn replay_to<S: Owned + Copy + Ordered>(
+  moves: [Move<S>],
+  careers: [Series<Entry<S>?>],
+) -> Bool {
+  every time: Moment {
+    every count in 0..=moves.size {
+      if are_first_by(moves, count, time) {
+        every id: Id {
+          replayed(moves[..count], id, none) == entry_in(careers, id, time)
+        }
+      }
+    }
+  }
+}
+
+proof fn replay_follows_move<S: Owned + Copy + Ordered>(
+  moves: [Move<S>],
+  move: Move<S>,
+  before: [Series<Entry<S>?>],
+  after: [Series<Entry<S>?>],
+  moved: Id,
+) {
+  require replay_to(moves, before), every earlier in moves { earlier.time <= move.time }
+  require every id: Id { move.is_about(id) == (id == moved) }
+  require every id: Id {
+    every time: Moment {
+      entry_in(after, id, time)
+        == if id == moved and time >= move.time { move.added } else { entry_in(before, id, time) }
+    }
+  }
+
+  claim replay_to(moves + [move], after)
+
+  all = moves + [move]
+  prove every time: Moment {
+    every count in 0..=all.size {
+      every id: Id {
+        if are_first_by(all, count, time) {
+          replayed(all[..count], id, none) == entry_in(after, id, time)
+        }
+      }
+    }
+  } by {
+    prove all[moves.size].time == move.time
+    prove (count == all.size) == (move.time <= time)
+    prove are_first_by(moves, min(count, moves.size), time)
+    prove identical(all[..count][..min(count, moves.size)], moves[..min(count, moves.size)])
+    prove replayed(moves[..min(count, moves.size)], id, none) == entry_in(before, id, time)
+  }
+}
+
 // Whether each move of a key removes the entry that it had, and involves no other key.
 pub spec fn is_chain<S: Owned + Copy + Ordered>(
   moves: [Move<S>],
