@@ -2,7 +2,8 @@
 # Releases a new program that has claims of its own about each of the package's calls.
 #
 # Such a program proves the package's claims again, for its own types and without proofs/found/. So
-# this fails if one of them only passes here by a saved search. Run it from the package's folder.
+# this fails if one of them only passes here by a saved search, or only for some types of score.
+# Run it from the package's folder.
 set -eu
 
 package=$PWD
@@ -54,6 +55,9 @@ fn describe<K: Key + Owned + Copy, S: Owned + Copy + Ordered>(key: K, score: S) 
 
 fn main() {
   describe<Text, Int>("ann", 1)
+  describe<Text, F64>("ann", 0.5)
+  describe<Int, Duration>(44, 81s)
+  describe<Int, (Int, F64)>(7, (3, 0.5))
 }
 END
 
