@@ -34,3 +34,24 @@ pub fn call_with_text_keys(ranking: Ranking<Text>, key: Text, period: Period) {
   _ = ranking.longest_stay(key, period)
   _ = ranking.mostly_in_top(period)
 }
+
+// Floats have a NaN, which has no order, and two zeros, which are equal but not identical. An
+// importer's claims need the package's to hold for those too.
+pub fn record_floats(edit ranking: Ranking<Text, F64>, now: Moment, changes: [Change<Text, F64>]) {
+  claim fails
+    == (((old ranking).latest() is some(latest) and now < latest)
+      or any change in changes { change is :set(_, score) and score.is_nan() })
+
+  ranking.record(now, changes)
+}
+
+pub fn call_with_float_scores(ranking: Ranking<Text, F64>, key: Text, period: Period) {
+  _ = Ranking<Text, F64>.new(:competition)
+  _ = ranking.rank_at(key, period.from)
+  _ = ranking.size_at(period.from)
+  _ = ranking.top_at(period.from)
+  _ = ranking.history(key, period)
+  _ = ranking.longest_stay(key, period)
+  _ = ranking.mostly_in_top(period)
+  _ = ranking.always_in_top(period)
+}
