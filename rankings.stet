@@ -117,6 +117,7 @@ pub fn Ranking.rank_at(self, key: K, time: Moment) -> Int? {
   claim if result is some(rank) { @is_counted_rank(key, time, rank) }
   claim result == @counted_rank(key, time)
 
+  proof standings.equal_entries_rank_alike(@timeline.standings_at(time))
   @timeline.rank_at(try @ids.get(key), time)
 }
 
@@ -264,7 +265,7 @@ pub fn Ranking.always_in_top(self, period: Period, top: Rank = 10) -> List<K> {
 }
 
 fn Ranking.apply(edit self, now: Moment, change: Change<K, S>) {
-  proved require @latest() == now
+  proved require @latest() == now and not has_nan(change)
   claim @latest() == now and @continues(old self, now)
   claim if change is :set(key, score)
       and (old self).is_newcomer(key, now)
@@ -302,7 +303,7 @@ fn Ranking.has_arrived_before(self, key: K, now: Moment) -> Bool {
 }
 
 fn Ranking.set_score(edit self, key: K, now: Moment, score: S?) {
-  proved require @latest() == now
+  proved require @latest() == now and score == score
   proved require score is none or not @is_newcomer(key, now) or @ids.get(key) == @keys.size - 1
   claim @latest() == now and @continues(old self, now) and @keys == old @keys
   claim every other: K {

@@ -8,8 +8,9 @@ import ./sequence { Sequence }
 // Stands for a key. Keys are numbered in the order of their first scores that took effect.
 pub type Id = Size
 
-// A key's score, and the moment from which it has held that score without a break.
-pub data Held<S: Owned + Copy + Ordered> { id: Id, score: S, since: Moment }
+// A key's score, and the moment from which it has held that score without a break. It's never a
+// NaN, which would have no place in the order.
+pub data Held<S: Owned + Copy + Ordered> { id: Id, score: S, since: Moment } where score == score
 
 // Each edit copies many nodes, so they point to what's held rather than containing it.
 pub type Entry<S: Owned + Copy + Ordered> = Frozen<Held<S>>

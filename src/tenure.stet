@@ -6,7 +6,9 @@ import ./meter { Meter }
 import ./period { Period, are_apart, covers }
 import ./prefix_sums { longest_micros }
 import ./rules { Rank }
-import ./standings { Entry, Id, Positions, Standings, precedes, same_rows_have_same_top }
+import ./standings {
+  Entry, Id, Positions, Standings, equal_entries_rank_alike, precedes, same_rows_have_same_top,
+}
 import ./timeline { Timeline, replayed }
 
 // Returns a key's unbroken stays in the top, oldest first.
@@ -114,6 +116,7 @@ fn cutoff_spans<S: Owned + Copy + Ordered>(
       steady_time_adds_up(timeline, id, period.from, rest.from, steady.until, top)
     }
 
+    proof equal_entries_rank_alike(standings)
     if edge > 0 {
       span = Span { period: steady, cutoff: standings.entries.item_at(edge - 1) }
       prove every id: Id {

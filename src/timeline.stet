@@ -110,7 +110,7 @@ internal fn Timeline.moves_between(self, earlier: Moment, later: Moment) -> [Mov
     is_chain(@moves[first..end], id, @held(id, earlier))
       and replayed(@moves[first..end], id, @held(id, earlier)) == @held(id, later)
   } by {
-    chain_splits(@moves, first, end, id)
+    chain_splits(@moves, first, end, id, @held(id, earlier))
   }
 
   @moves[first..end]
@@ -159,7 +159,7 @@ pub fn Timeline.advance_to(edit self, now: Moment) {
 // Gives a key a score from now on, or removes it if the score is none. All the changes at one
 // moment go into a single version, so no state between two of them is kept.
 pub fn Timeline.set_score(edit self, id: Id, now: Moment, score: S?) {
-  require id < @careers.size and @latest == now
+  require id < @careers.size and @latest == now and score == score
   claim @latest == old @latest and @careers.size == old @careers.size
   claim every time: Moment {
     every other in 0..@careers.size {
@@ -191,6 +191,7 @@ pub fn Timeline.set_score(edit self, id: Id, now: Moment, score: S?) {
 // A key that ends a batch with the score that it had before keeps its place among its equals,
 // whatever happened to it partway through.
 fn Timeline.entry_for(self, id: Id, now: Moment, score: S) -> Entry<S> {
+  proved require score == score
   claim result.id == id and result.score == score
 
   if @careers[id].just_before(now) is some(earlier) and earlier.score == score { return earlier }

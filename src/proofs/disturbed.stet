@@ -25,6 +25,10 @@ proof fn row_outside_stays<S: Owned + Copy + Ordered>(
     counts_agree(ours, theirs, other => other, other => a.order.beats(other.score, entry.score))
     counts_agree(ours, theirs, other => other, other => not a.order.beats(entry.score, other.score))
     if a.ties == :dense {
+      // An importer needs these two steps if its scores are tuples with a float.
+      levels_outside_stay(a, b, best, worst)
+      levels_outside_stay(b, a, best, worst)
+
       counts_agree(
         a.levels.items(),
         b.levels.items(),
@@ -37,6 +41,29 @@ proof fn row_outside_stays<S: Owned + Copy + Ordered>(
     counting_finds_positions(a.order, theirs, entry)
     prove theirs.has(entry)
     prove a.counted_rank(entry) == b.counted_rank(entry)
+
+    // With floats, the entry that b has may be equal to this one without being identical.
+    if theirs.find(entry) is some(at) {
+      prove position == theirs.count(other => precedes(a.order, other, entry))
+      prove position <= at and not precedes(a.order, theirs[position], theirs[at])
+      prove theirs[position] == entry
+      equal_entries_rank_alike(b)
+      prove b.counted_rank(theirs[position]) == b.counted_rank(entry)
+    }
+  }
+}
+
+proof fn levels_outside_stay<S: Owned + Copy + Ordered>(
+  a: Standings<S>,
+  b: Standings<S>,
+  from: S,
+  to: S,
+) {
+  require a.ties == :dense, a.differs_only_between(b, from, to)
+  claim every level in a.levels.items() {
+    from <= level.score <= to
+      or to <= level.score <= from
+      or any other in b.levels.items() { other.score == level.score }
   }
 }
 

@@ -43,6 +43,10 @@ pub proof fn same_rows_have_same_top<S: Owned + Copy + Ordered>(
     every position in 0..=edge { a.row_at(position) == b.row_at(position) }
   claim a.has_same_top(b, top)
 
+  // An importer needs these two steps if its scores are tuples with a float.
+  equal_entries_rank_alike(a)
+  equal_entries_rank_alike(b)
+
   prove every i, entry in b.entries.items() {
     if i >= edge { b.counted_rank(entry) > top }
   } by {
@@ -57,6 +61,18 @@ proof fn ranks_are_in_order<S: Owned + Copy + Ordered>(
 ) {
   require not precedes(standings.order, second, first)
   claim standings.counted_rank(first) <= standings.counted_rank(second)
+}
+
+// Equal entries needn't be identical, since a float's two zeros are equal.
+pub proof fn equal_entries_rank_alike<S: Owned + Copy + Ordered>(standings: Standings<S>) {
+  claim every a: Entry<S> {
+    every b: Entry<S> {
+      if a == b { standings.counted_rank(a) == standings.counted_rank(b) }
+    }
+  } by {
+    ranks_are_in_order(standings, a, b)
+    ranks_are_in_order(standings, b, a)
+  }
 }
 
 proof fn count_is_boundary<T: Exact>(items: [T], passes: fn(T) -> Bool) {

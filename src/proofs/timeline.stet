@@ -127,14 +127,19 @@ pub spec fn is_chain<S: Owned + Copy + Ordered>(
 
 spec fn Move.is_about(self, id: Int) -> Bool { @removed?.id == id or @added?.id == id }
 
-proof fn chain_splits<S: Owned + Copy + Ordered>(moves: [Move<S>], first: Int, end: Int, id: Id) {
+proof fn chain_splits<S: Owned + Copy + Ordered>(
+  moves: [Move<S>],
+  first: Int,
+  end: Int,
+  id: Id,
+  before: Entry<S>?,
+) {
   require 0 <= first <= end <= moves.size, is_chain(moves, id, none)
-
-  before = replayed(moves[..first], id, none)
+  require before == replayed(moves[..first], id, none)
   claim is_chain(moves[first..end], id, before)
   claim replayed(moves[first..end], id, before) == replayed(moves[..end], id, none)
 
-  if first < end { chain_splits(moves, first, end - 1, id) }
+  if first < end { chain_splits(moves, first, end - 1, id, before) }
 }
 
 // A change to one career from now on keeps the order, unless it brings in a key that isn't the
