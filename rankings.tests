@@ -1,4 +1,5 @@
 import sim
+import tasks
 
 fn hour(n: Int) -> Moment { Moment.epoch() + n * 1h }
 
@@ -111,6 +112,24 @@ test "a page that starts inside a tie keeps its ranks, and one past the end is e
     == [Row { rank: 2, key: "cy", score: 7 }, Row { rank: 4, key: "di", score: 5 }]
   expect chart.page_at(hour(0), offset: each(4, Int.max_value()), limit: 10).is_empty()
   expect chart.page_at(hour(-1), offset: 0, limit: 10).is_empty()
+}
+
+test "a caller's mistake panics, and doesn't get an empty answer" {
+  chart = tied_chart(:competition)
+  negative = each(-1, -1000)
+  sim.allow_panics(4)
+  expect tasks.isolated(
+    () => chart.page_at(hour(0), offset: negative, limit: 10)
+  ) fails tasks.StopReport { .. }
+  expect tasks.isolated(
+    () => chart.page_at(hour(0), offset: 9, limit: negative)
+  ) fails tasks.StopReport { .. }
+  expect tasks.isolated(
+    () => chart.stays("nobody", hours(0, 1), top: negative + 1)
+  ) fails tasks.StopReport { .. }
+  expect tasks.isolated(() => chart.history("nobody", hours(0, negative))) fails tasks.StopReport {
+    ..,
+  }
 }
 
 test "the tie rule decides who is in the top when a tie crosses its edge" {
@@ -233,6 +252,15 @@ test "a new score, an arrival or a departure in a large ranking takes only a lit
   expect 0 < bytes_for_each_batch(edit chart, n => :remove(n * 150 + 1)) < 5000
   expect 0 < bytes_for_each_batch(edit chart, n => :set(n * 150 + 1, n * 150)) < 5000
   expect 0 < bytes_for_each_batch(edit chart, n => :set(-n, 30_000 + n)) < 5000
+}
+
+test "several changes inside a large tie take only a little memory, even if some are overridden" {
+  var chart = Ranking<Int>.new(each(Ties.all))
+  chart.record(hour(0), List.filled_by(20_000, key => Change<Int>.set(key, key % 2)))
+
+  changes: List<Change<Int>> = [:set(-1, 0), :set(2, 1), :remove(3), :set(-1, 1), :set(2, 0)]
+  now = hour(each(0, 1))
+  expect 0 < sim.bytes_allocated(() => chart.record(now, changes)) < 5000 * changes.size
 }
 
 test "a change doesn't copy a long past" {
