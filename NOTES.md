@@ -1,14 +1,15 @@
 # Notes
 
 ## Open questions
-- **Can a batch arrive late?** SPEC.md doesn't say. A batch that's dated before the latest one is refused, since it would change answers that were already given. Sort a backlog before recording it.
+- **Can a batch arrive late?** SPEC.md doesn't say. A batch that's dated before the latest one is refused, since it would change answers that were already given. Sort a backlog before recording it. A batch that's dated far ahead by mistake blocks all others until then, and can't be undone.
+- **Who wins a dead heat under `:first_to_score`?** If two keys get a score at one moment, it's the one that first appeared in the ranking, even if it has been away since. Keys that first appeared together go by the order of the changes that gave them their scores, so there a batch's order matters. The alternative is to let them share a rank.
 - **What is "most of a period"?** It's taken to be more than half of its time, in one stay or in several. Exactly half isn't enough.
 - **Is a "score change" a new score or an amount to add?** It's a new score, so that scores needn't be numbers.
 
 ## Rules that must always hold
 1. Every past rank and page is what I'd get by sorting the scores in force at that moment, under the tie rule that I chose.
 2. Recording a batch never changes an answer about an earlier moment, and a batch that's refused changes nothing.
-3. Nobody is credited with a place that existed only partway through a batch, and nobody loses a stay that way.
+3. Nobody is credited with a place that existed only partway through a batch, and nobody loses a stay or a later tie that way.
 4. A key's history shows every change in its rank, even one caused only by others moving.
 5. A key is credited with exactly the time that it spent in the top, however many batches that time spans.
 6. A small change to a large ranking takes little memory: the order is never copied whole.
@@ -20,5 +21,5 @@
 - A key that ends a batch with the score that it had before has held that score without a break.
 - The ranking is empty before the first batch, and the latest state lasts forever. So a period that reaches into the future credits today's holders with that time.
 - Leaving the ranking ends a stay. Of two equally long stays, the earlier is the longest.
-- Keys with equal time in the top are listed in the order that they first got a score.
+- Keys with equal time in the top are listed in the order that they first appeared in the ranking.
 - Nobody is in the top during an empty period.
