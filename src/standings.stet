@@ -309,6 +309,4 @@ pub proof fn best_score_ranks_first(standings: Standings<Int>, best: Entry<Int>)
   }
 
   claim standings.counted_rank(best) == 1
-
-  counting_finds_positions(standings.order, standings.entries.items(), best)
 }

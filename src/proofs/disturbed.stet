@@ -40,7 +40,6 @@ proof fn row_outside_stays<S: Owned + Copy + Ordered>(
     counting_finds_positions(a.order, ours, entry)
     counting_finds_positions(a.order, theirs, entry)
     prove theirs.has(entry)
-    prove a.counted_rank(entry) == b.counted_rank(entry)
 
     // With floats, the entry that b has may be equal to this one without being identical.
     if theirs.find(entry) is some(at) {

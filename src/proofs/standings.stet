@@ -69,9 +69,6 @@ pub proof fn equal_entries_rank_alike<S: Owned + Copy + Ordered>(standings: Stan
     every b: Entry<S> {
       if a == b { standings.counted_rank(a) == standings.counted_rank(b) }
     }
-  } by {
-    ranks_are_in_order(standings, a, b)
-    ranks_are_in_order(standings, b, a)
   }
 }
 

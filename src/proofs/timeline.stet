@@ -91,23 +91,6 @@ proof fn replay_follows_move<S: Owned + Copy + Ordered>(
   }
 
   claim replay_to(moves + [move], after)
-
-  all = moves + [move]
-  prove every time: Moment {
-    every count in 0..=all.size {
-      every id: Id {
-        if are_first_by(all, count, time) {
-          replayed(all[..count], id, none) == entry_in(after, id, time)
-        }
-      }
-    }
-  } by {
-    prove all[moves.size].time == move.time
-    prove (count == all.size) == (move.time <= time)
-    prove are_first_by(moves, min(count, moves.size), time)
-    prove identical(all[..count][..min(count, moves.size)], moves[..min(count, moves.size)])
-    prove replayed(moves[..min(count, moves.size)], id, none) == entry_in(before, id, time)
-  }
 }
 
 // Whether each move of a key removes the entry that it had, and involves no other key.
@@ -169,6 +152,4 @@ pub proof fn arrivals_stay_in_order<S: Owned + Copy + Ordered>(
   prove every other in 0..before.size {
     other == id or arrival(after[other]) == arrival(before[other])
   }
-
-  prove every career in before { (arrival(career) else now) <= now }
 }
