@@ -1,10 +1,7 @@
 # Notes
 
 ## Open questions
-- **Can a batch arrive late?** SPEC.md doesn't say. A batch that's dated before the latest one is refused, since it would change answers that were already given. Sort a backlog before recording it. A batch that's dated far ahead by mistake blocks all others until then, and can't be undone.
-- **Who wins a dead heat under `:first_to_score`?** If two keys get a score at one moment, it's the one that first appeared in the ranking, even if it has been away since. Keys that first appeared together go by the order of the changes that gave them their scores, so there a batch's order matters. The alternative is to let them share a rank.
-- **What is "most of a period"?** It's taken to be more than half of its time, in one stay or in several. Exactly half isn't enough.
-- **Is a "score change" a new score or an amount to add?** It's a new score, so that scores needn't be numbers.
+None.
 
 ## Rules that must always hold
 1. Every past rank and page is what I'd get by sorting the scores in force at that moment, under the tie rule that I chose.
@@ -13,8 +10,17 @@
 4. A key's history shows every change in its rank, even one caused only by others moving.
 5. A key is credited with exactly the time that it spent in the top, however many batches that time spans.
 6. A small change to a large ranking takes little memory: the order is never copied whole.
+7. Batches that I take back leave no trace in any answer, now or after I record more.
+8. Taking batches back never changes an answer about a moment before `from`.
+9. Questions about a period skip changes that are far from the rows that I asked about.
 
 ## Other rules
+- A batch that's dated before the latest one is refused, so sort a backlog before recording it.
+- Under `:first_to_score`, a dead heat goes to the key that first appeared in the ranking, even if it has been away since. Keys that first appeared together go by the order of the changes that gave them their scores.
+- "Most of a period" is strictly over half of its time, in one stay or in several.
+- A change gives a new score, and not an amount to add.
+- `take_back(from)` removes every batch at `from` or later, and can't fail. The last batch that remains is then the latest, even if it changed nothing. If none remains, the ranking is as new, with the same tie rule and order.
+- Taking back one small batch is quick, however long the past is.
 - A batch at the same moment as the latest one becomes part of it.
 - If a batch names a key more than once, the last change counts. Setting the score that a key already has does nothing, and -0.0 is the same score as 0.0.
 - Removing a key that's absent does nothing. A batch that changes nothing still counts as the latest.
