@@ -99,7 +99,7 @@ pub fn Ranking.record(edit self, now: Moment, changes: [Change<K, S>]) fails Ref
 }
 
 // Returns the moment of the latest batch, or none if there hasn't been one.
-pub fn Ranking.latest(self) -> Moment? { @timeline.latest }
+pub fn Ranking.latest(self) -> Moment? { @timeline.latest() }
 
 // Returns the score in force at a moment, or none if the key was absent.
 pub fn Ranking.score_at(self, key: K, time: Moment) -> S? {

@@ -22,8 +22,8 @@ pub type Timeline<S: Owned + Copy + Ordered> {
   pub readonly careers: List<Series<Entry<S>?>>,
   // Oldest first. They let a query skip what two versions have in common.
   moves: List<Move<S>> = [],
-  // The moment of the latest batch. Nothing earlier can change.
-  pub readonly latest: Moment?,
+  // The moment of each batch, oldest first. One that changed nothing has no version or move.
+  pub readonly batch_times: List<Moment> = [],
 }
   // At every moment, the standings have the entries that were in force, and no others.
   claim every time: Moment {
@@ -42,11 +42,14 @@ pub type Timeline<S: Owned + Copy + Ordered> {
   // An entry has been in force ever since its `since`, and just before that the score was another.
   claim every career in @careers { is_truly_dated(career) }
   claim every time: Moment {
-    if is_open(@latest, time) {
+    if is_open(@batch_times.last(), time) {
       @versions.is_settled_by(time) and every career in @careers { career.is_settled_by(time) }
     }
   }
-  claim every move in @moves { @latest is some(latest) and move.time <= latest }
+  claim every j in 0..@batch_times.size {
+    every i in 0..j { @batch_times[i] < @batch_times[j] }
+  }
+  claim every move in @moves { @batch_times.last() is some(latest) and move.time <= latest }
   claim every j in 0..@moves.size {
     every i in 0..j { @moves[i].time <= @moves[j].time }
   }
@@ -57,8 +60,11 @@ pub type Timeline<S: Owned + Copy + Ordered> {
   claim replay_to(@moves, @careers)
 
 pub fn Timeline.new(order: Order, ties: Ties) -> Timeline<S> {
-  Timeline { versions: Series.new(Standings.new(order, ties)), careers: [], latest: none }
+  Timeline { versions: Series.new(Standings.new(order, ties)), careers: [] }
 }
+
+// Returns the moment of the latest batch. Nothing earlier can be recorded.
+pub fn Timeline.latest(self) -> Moment? { @batch_times.last() }
 
 pub spec fn Timeline.order(self) -> Order { @versions.initial.order }
 
@@ -151,16 +157,16 @@ pub fn Timeline.add_id(edit self) -> Id {
 }
 
 pub fn Timeline.advance_to(edit self, now: Moment) {
-  require (@latest else now) <= now
+  require (@latest() else now) <= now
 
-  @latest = now
+  if @latest() != now { @batch_times.push(now) }
 }
 
 // Gives a key a score from now on, or removes it if the score is none. All the changes at one
 // moment go into a single version, so no state between two of them is kept.
 pub fn Timeline.set_score(edit self, id: Id, now: Moment, score: S?) {
-  require id < @careers.size and @latest == now and score == score
-  claim @latest == old @latest and @careers.size == old @careers.size
+  require id < @careers.size and @latest() == now and score == score
+  claim @batch_times == old @batch_times and @careers.size == old @careers.size
   claim every time: Moment {
     every other in 0..@careers.size {
       @score_at(other, time)
