@@ -98,6 +98,9 @@ pub fn Ranking.record(edit self, now: Moment, changes: [Change<K, S>]) fails Ref
   }
 }
 
+// Removes every batch that's dated `from` or later, as if it had never been recorded.
+pub fn Ranking.take_back(edit self, from: Moment) { @timeline.take_back(from) }
+
 // Returns the moment of the latest batch, or none if there hasn't been one.
 pub fn Ranking.latest(self) -> Moment? { @timeline.latest() }
 

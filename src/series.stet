@@ -62,3 +62,8 @@ internal fn Series.set(edit self, since: Moment, take value: T) {
   if @steps.last()?.since == since { _ = @steps.pop() }
   @steps.push(Step { since, value })
 }
+
+// Removes the steps at a moment or later, so that the value before them goes on holding.
+internal fn Series.take_back(edit self, from: Moment) {
+  @steps.truncate(@steps.partition_point(step => step.since < from))
+}

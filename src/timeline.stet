@@ -194,6 +194,18 @@ pub fn Timeline.set_score(edit self, id: Id, now: Moment, score: S?) {
   proof replay_follows_move(old @moves, @moves[@moves.size - 1], old @careers, @careers, id)
 }
 
+// Removes the batches at a moment or later. It only visits the careers that they changed.
+pub fn Timeline.take_back(edit self, from: Moment) {
+  kept = @moves.partition_point(move => move.time < from)
+  for move in @moves[kept..] {
+    if (move.removed else move.added) is some(entry) { @careers[entry.id].take_back(from) }
+  }
+
+  @moves.truncate(kept)
+  @versions.take_back(from)
+  @batch_times.truncate(@batch_times.partition_point(time => time < from))
+}
+
 // A key that ends a batch with the score that it had before keeps its place among its equals,
 // whatever happened to it partway through.
 fn Timeline.entry_for(self, id: Id, now: Moment, score: S) -> Entry<S> {
