@@ -68,6 +68,82 @@ test "a larger ranking agrees with the model" {
   expect_agreement(model, tops: [1, 3, 10, 25])
 }
 
+// With so few moments, batches are often late or share one. They're a microsecond apart.
+type FewMoments = Int where 0 <= it < 8
+type Scores = List<(FewKeys, FewScores?)> where it.size <= 4
+type Call = record(FewMoments, Scores) | take_back(FewMoments)
+type Calls = List<Call> where it.size <= 16
+
+test "rankings agree with the model after batches are taken back" (
+  ties: Ties,
+  order: Order,
+  start: Start,
+  calls: Calls,
+) {
+  first = Moment.epoch() + start.micros * 1us
+  expect_same_calls(ties, order, first, calls, keys: [0, 1, 2, 3, 4, 5], scores: [-1, 0, 1, 2])
+
+  keys: List<Text> = ["", "a", "A", "ab", "é", "a "]
+  expect_same_calls(ties, order, first, calls, keys, scores: [-F64.infinity(), -0.0, 0.0, 0.1])
+}
+
+// Here no batch is late, so many are recorded in the place of those that were taken back.
+test "ties agree with the model when the past is often taken back and rewritten" (seed: u16) {
+  var rng = random.new(seed), calls = List<Call>(), now = 0
+  for _ in 0..30 {
+    if now == 7 or rng.below(4) == 0 {
+      from = rng.below(now + 1)
+      calls.push(:take_back(from))
+      now = max(from - 1, 0)
+    }
+
+    now += rng.below(2)
+    scores = List.filled_by(rng.below(4), _ => {
+      change: (FewKeys, FewScores?) =
+        (rng.below(6), if rng.below(4) == 0 { none } else { rng.below(2) })
+      change
+    })
+
+    calls.push(:record(now, scores))
+  }
+
+  keys = [0, 1, 2, 3, 4, 5]
+  expect_same_calls(:first_to_score, :highest_first, Moment.epoch(), calls, keys, scores: [0, 1])
+}
+
+// After each call, this asks about every key and moment, including those that were taken back.
+fn expect_same_calls<K: Key + Owned + Copy, S: Owned + Copy + Ordered>(
+  ties: Ties,
+  order: Order,
+  first: Moment,
+  calls: [Call],
+  keys: [K],
+  scores: [S],
+) {
+  var ranking = Ranking<K, S>.new(ties, order), model = Model<K, S> { ties, order }
+  moments = List.filled_by(9, n => first + n * 1us)
+  for call in calls {
+    match call {
+      :record(at, numbers) => {
+        changes = numbers.map(((key, score)) => change_to(keys[key], score.map(i => scores[i])))
+        if model.latest() is some(latest) and moments[at] < latest {
+          expect ranking.record(moments[at], changes) fails :earlier_than(latest)
+        } else {
+          ranking.record(moments[at], changes)
+          model.batches.push(Batch { time: moments[at], changes })
+        }
+      }
+      :take_back(at) => {
+        ranking.take_back(moments[at])
+        model.take_back(moments[at])
+      }
+    }
+
+    expect ranking.latest() == model.latest()
+    expect_same_answers(ranking, model, moments, [1, 3], [Int.max_value()], other_keys: keys)
+  }
+}
+
 // Tells a story with these keys and scores in place of its numbers.
 fn expect_same_story<K: Key + Owned + Copy, S: Owned + Copy + Ordered>(
   story: Story,
@@ -137,8 +213,11 @@ fn expect_same_answers<K: Key + Owned + Copy, S: Owned + Copy + Ordered>(
   moments: [Moment],
   tops: [Int],
   lengths: [Int],
+  other_keys: [K] = [],
 ) {
-  keys = model.keys()
+  var keys = model.keys()
+  for key in other_keys { _ = keys.push_unique(key) }
+
   tables = moments.map(time => model.rows_at(time))
   parts = List.filled_by(
     moments.size - 1,

@@ -11,6 +11,10 @@ pub data Model<K: Key + Owned + Copy, S: Owned + Copy + Ordered> {
   batches: List<Batch<K, S>> = [],
 }
 
+pub fn Model.latest(self) -> Moment? { @batches.last()?.time }
+
+pub fn Model.take_back(edit self, from: Moment) { @batches.retain(batch => batch.time < from) }
+
 pub fn Model.score_at(self, key: K, time: Moment) -> S? {
   var found: S? = none
   for batch in @batches {
