@@ -51,8 +51,11 @@ pub type Ranking<K: Key + Owned + Copy, S: Owned + Copy + Ordered = Int> {
   timeline: Timeline<S>,
 }
   claim @keys.size == @timeline.careers.size
-  // A key goes by the last id that it was given, and its earlier ones never had a score.
-  claim every id, key in @keys { @ids.get(key) is some(current) and id <= current }
+  // A key goes by the last id that it was given, or by none if that was taken back. Its earlier
+  // ones never had a score.
+  claim every id, key in @keys {
+    if @ids.get(key) is some(current) { id <= current }
+  }
   claim every id, key in @keys {
     @ids.get(key) == id or every time: Moment { @timeline.careers[id].at(time) is none }
   }
@@ -99,7 +102,14 @@ pub fn Ranking.record(edit self, now: Moment, changes: [Change<K, S>]) fails Ref
 }
 
 // Removes every batch that's dated `from` or later, as if it had never been recorded.
-pub fn Ranking.take_back(edit self, from: Moment) { @timeline.take_back(from) }
+pub fn Ranking.take_back(edit self, from: Moment) {
+  @timeline.take_back(from)
+  @timeline.drop_unused_ids()
+
+  kept = @timeline.careers.size
+  for key in @keys[kept..] { @ids.swap_remove(key) }
+  @keys.truncate(kept)
+}
 
 // Returns the moment of the latest batch, or none if there hasn't been one.
 pub fn Ranking.latest(self) -> Moment? { @timeline.latest() }

@@ -269,3 +269,17 @@ test "a change doesn't copy a long past" {
 
   expect 0 < bytes_for_each_batch(edit chart, n => :set(0, -n)) < 1000
 }
+
+test "keys that only came in batches that were taken back aren't kept" {
+  var chart = Ranking<Text>.new(:competition)
+  chart.record(hour(0), [:set("ann", 1)])
+  chart.record(hour(1), [
+    :set("bo", 1),
+    :set("cy", 1),
+    :set("bo", 2),
+    :remove("cy"),
+    :remove("ann"),
+  ])
+  chart.take_back(hour(1))
+  expect chart.keys == ["ann"] and chart.ids.keys() == ["ann"] and chart.timeline.careers.size == 1
+}

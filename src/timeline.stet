@@ -156,6 +156,12 @@ pub fn Timeline.add_id(edit self) -> Id {
   @careers.size - 1
 }
 
+// Forgets the newest ids, back to the last one that has had a move.
+pub fn Timeline.drop_unused_ids(edit self) {
+  last_used = @careers.find_last_where(career => not career.steps.is_empty()) else -1
+  @careers.truncate(last_used + 1)
+}
+
 pub fn Timeline.advance_to(edit self, now: Moment) {
   require (@latest() else now) <= now
 

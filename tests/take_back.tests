@@ -62,6 +62,15 @@ test "an arrival that was taken back doesn't win a later dead heat" {
   expect page(chart, hour(3)) == "1 cy 7, 2 bo 7, 3 ann 1"
 }
 
+test "a key that came and went within a remaining batch is a newcomer again" {
+  var chart = Ranking<Text>.new(:first_to_score)
+  chart.record(hour(0), [:set("bo", 1), :remove("bo"), :set("ann", 1)])
+  chart.record(hour(1), [:set("bo", 2)])
+  chart.take_back(hour(1))
+  chart.record(hour(0), [:set("bo", 1)])
+  expect page(chart, hour(1)) == "1 ann 1, 2 bo 1"
+}
+
 test "a departure that was taken back neither loses a tie nor breaks a stay" {
   var chart = Ranking<Text>.new(:first_to_score)
   chart.record(hour(0), [:set("ann", 5)])
