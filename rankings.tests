@@ -231,6 +231,18 @@ test "a large tie that keeps crossing the edge of the top is credited in full" {
   expect tenures[1..].all(held => held.time == 1500h)
 }
 
+// test/lookups.sh counts the work that these questions take.
+test "a long run of changes at the bottom leaves the top as it was" {
+  var chart = Ranking<Int>.new(:competition)
+  chart.record(hour(0), List.filled_by(1000, i => Change<Int>.set(i + 1, i + 1)))
+  for n in 1..=5000 { chart.record(hour(n), [:set(1, -n)]) }
+
+  whole = hours(0, 5001)
+  expect chart.history(1000, whole) == [Stint { period: whole, rank: 1, score: 1000 }]
+  expect chart.stays(1000, whole) == [whole]
+  expect chart.ever_in_top(whole) == List.filled_by(10, i => Tenure { key: 991 + i, time: 5001h })
+}
+
 fn bytes_for_each_batch(edit chart: Ranking<Int>, change_for: fn(Int) -> Change<Int>) -> Int {
   start = chart.latest() else hour(0)
   allocated = sim.bytes_allocated(() => {

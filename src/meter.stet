@@ -43,6 +43,8 @@ internal fn Meter.run(edit self, cutoff: Entry<S>, time: Duration) {
 pub fn Meter.reading(self, entry: Entry<S>) -> Duration {
   claim result.micros() == @micros(entry)
 
+  // Most changes are far below the top, and are skipped without a search.
+  if @cutoffs.first() is some(lowest) and precedes(@order, lowest, entry) { return 0s }
   @times.total_of_first(@count_admitting(entry))
 }
 

@@ -1,0 +1,111 @@
+#!/bin/sh
+# Checks that a question about a period skips the changes that are far from its rows, and that
+# taking back a batch leaves the other keys alone.
+#
+# The answers are the same either way, so this counts calls with `stet build --profile`. The counts
+# don't depend on the machine. Only a project's own calls are counted, so it builds a copy.
+set -eu
+
+scratch=$(mktemp -d)
+trap 'rm -rf "$scratch"' EXIT
+
+cp -R package.stet rankings.stet src "$scratch"
+cd "$scratch"
+mkdir count
+
+cat > count/main.stet <<'END'
+import rankings { Change, Order, Period, Ranking, Ties }
+
+// What happens each hour to the keys 1 to 1,000, which start with their own numbers as scores. Its
+// `key` is the one to ask about.
+table Story      | key: Int {
+  last_sinks     | 1000
+  last_flickers  | 1000
+  chasers_swap   | 995
+  one_upset      | 1000
+  leader_climbs  | 500
+  asked_key_left | 500
+}
+
+fn changes_at(story: Story, n: Int) -> List<Change<Int>> {
+  match story {
+    :last_sinks => [:set(1, -n)]
+    :last_flickers => if n % 2 == 1 { [:remove(1)] } else { [:set(1, 2)] }
+    :chasers_swap => [:set(980, 980 - n % 2), :set(979, 979 + n % 2)]
+    :one_upset => if n == 2500 { [:set(2, 2000)] } else { [:set(1, -n)] }
+    :leader_climbs => [:set(1000, 1000 + n)]
+    :asked_key_left => [:remove(500), :set(1, -n)]
+  }
+}
+
+fn hour(n: Int) -> Moment { Moment.epoch() + n * 1h }
+
+// Negates the scores if the lowest is best, so that the rows are the same under either order.
+fn mirrored(changes: [Change<Int>], order: Order) -> List<Change<Int>> {
+  changes.map(change => match change {
+    :set(key, score) if order == :lowest_first => Change<Int>.set(key, -score)
+    else => change
+  })
+}
+
+fn tell(story: Story, call: Str, ties: Ties, order: Order) {
+  var chart = Ranking<Int>.new(ties, order)
+  chart.record(hour(0), mirrored(List.filled_by(1000, i => Change<Int>.set(i + 1, i + 1)), order))
+  for n in 1..=5000 { chart.record(hour(n), mirrored(changes_at(story, n), order)) }
+
+  whole = Period { from: hour(0), until: hour(5001) }
+  match call {
+    "nothing" => {}
+    "history" => Console.print("{chart.history(story.key, whole)}")
+    "stays" => Console.print("{chart.stays(story.key, whole)}")
+    "ever_in_top" => Console.print("{chart.ever_in_top(whole)}")
+    "take_back" => chart.take_back(hour(5000))
+    else => panic("no such call")
+  }
+}
+
+fn main() {
+  [story_name, call] = Env.args().map(arg => "{arg}") else panic("usage: STORY CALL")
+  story = Story.from_name(story_name) else panic("no such story")
+  for ties in Ties.all {
+    for order in Order.all { tell(story, call, ties, order) }
+  }
+}
+END
+
+# Runs a story and then a call, and leaves each function's count of calls in CALL.calls.
+count() {
+  stet build count/main.stet -o tmp/main --profile -- tmp/main "$1" "$2" > log 2>&1 ||
+    { cat log; exit 1; }
+  mv tmp/main.calls "$2.calls"
+}
+
+# Prints how many calls of the matching functions a call added, on average over the 8 rankings.
+added() {
+  awk -v functions="$2" '
+    $2 ~ functions { gsub(",", "", $1); total += (FILENAME == "nothing.calls" ? -$1 : $1) }
+    END { print int(total / 8) }
+  ' nothing.calls "$1.calls"
+}
+
+expect_little_work() {
+  story=$1
+  shift
+  count "$story" nothing
+  for call in "$@"; do
+    count "$story" "$call"
+    lookups=$(added "$call" '^series[.]Series[.](steps_by|take_back)$')
+    steps=$(added "$call" '^(sequence|prefix_sums)[.]')
+    echo "$story, $call: $lookups lookups in the past, and $steps steps in a tree"
+
+    [ "$lookups" -ge 1 ] || { echo "Nothing was counted. Was a function renamed?"; exit 1; }
+    [ "$lookups" -le 10 ] && [ "$steps" -le 1000 ] || { echo "That's too many."; exit 1; }
+  done
+}
+
+expect_little_work last_sinks history stays ever_in_top take_back
+expect_little_work last_flickers history stays ever_in_top
+expect_little_work chasers_swap history stays ever_in_top
+expect_little_work one_upset history stays ever_in_top
+expect_little_work leader_climbs history
+expect_little_work asked_key_left history
