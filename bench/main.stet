@@ -44,6 +44,15 @@ fn measure(ties: Ties, score_count: Int) {
   timed("stints of a middling key", () => ranking.history(middling, whole).size)
   timed("stays of the leader", () => ranking.stays(leader, whole).size)
   timed("keys ever in the top ten", () => ranking.ever_in_top(whole).size)
+  timed("batches taken back one by one", () => {
+    for n in 0..lookup_count { ranking.take_back(Moment.from_seconds(batch_count - n)) }
+    lookup_count
+  })
+
+  timed("batches taken back at once", () => {
+    ranking.take_back(Moment.epoch())
+    batch_count - lookup_count + 1
+  })
 }
 
 // The idle servers share tenth place whenever only nine are busy, so they all keep crossing the
