@@ -18,6 +18,36 @@ pub fn rank_after_recording(
   ranking.rank_at(key, time)
 }
 
+// Taking batches back leaves an earlier moment alone.
+pub fn rank_after_taking_back(
+  edit ranking: Ranking<Text>,
+  from: Moment,
+  key: Text,
+  time: Moment,
+) -> Int? {
+  claim if time < from { result == (old ranking).rank_at(key, time) }
+  claim if time < from {
+    ranking.score_at(key, time) == (old ranking).score_at(key, time)
+  }
+
+  ranking.take_back(from)
+  ranking.rank_at(key, time)
+}
+
+// However far ahead a batch was dated, taking it back restores the latest moment and every score.
+pub fn undo_misdated_batch(edit ranking: Ranking<Text>, wrong: Moment, changes: [Change<Text>]) {
+  require if ranking.latest() is some(latest) { latest < wrong }
+  claim ranking.latest() == (old ranking).latest()
+  claim every key: Text {
+    every time: Moment {
+      ranking.score_at(key, time) == (old ranking).score_at(key, time)
+    }
+  }
+
+  ranking.record(wrong, changes) catch _ {}
+  ranking.take_back(wrong)
+}
+
 // No Int is mistaken for a NaN, so only lateness gets a batch of them refused.
 pub fn record_ints(edit ranking: Ranking<Text>, now: Moment, changes: [Change<Text>]) {
   claim fails == ((old ranking).latest() is some(latest) and now < latest)
@@ -44,6 +74,8 @@ pub fn record_floats(edit ranking: Ranking<Text, F64>, now: Moment, changes: [Ch
 
   ranking.record(now, changes)
 }
+
+pub fn take_back_floats(edit ranking: Ranking<Text, F64>, from: Moment) { ranking.take_back(from) }
 
 pub fn call_with_float_scores(ranking: Ranking<Text, F64>, key: Text, period: Period) {
   _ = Ranking<Text, F64>.new(:competition)

@@ -82,6 +82,12 @@ pub fn Ranking.record(edit self, now: Moment, changes: [Change<K, S>]) fails Ref
   claim if fails { identical(self, old self) } else { @latest() == now }
   claim if succeeds { @has_scores_after(changes, old self, now) }
   claim if succeeds { @keys == keys_after(changes, old self, now) }
+  claim if succeeds {
+    every time: Moment {
+      @has_batch_at(time) == (time == now or (old self).has_batch_at(time))
+    }
+  }
+
   claim @continues(old self, now)
   claim terminates
 
@@ -92,7 +98,9 @@ pub fn Ranking.record(edit self, now: Moment, changes: [Change<K, S>]) fails Ref
   if changes.find_where(has_nan) is some(index) { fail :not_a_number(index) }
 
   @timeline.advance_to(now)
+  spec batch_times = @timeline.batch_times
   for done, change in changes {
+    invariant @timeline.batch_times == batch_times
     invariant @latest() == now and @continues(old self, now)
     invariant @has_scores_after(changes[..done], old self, now)
     invariant @keys == keys_after(changes[..done], old self, now)
@@ -103,16 +111,40 @@ pub fn Ranking.record(edit self, now: Moment, changes: [Change<K, S>]) fails Ref
 
 // Removes every batch that's dated `from` or later, as if it had never been recorded.
 pub fn Ranking.take_back(edit self, from: Moment) {
-  @timeline.take_back(from)
-  @timeline.drop_unused_ids()
+  claim every time: Moment {
+    @has_batch_at(time) == (time < from and (old self).has_batch_at(time))
+  }
 
-  kept = @timeline.careers.size
-  for key in @keys[kept..] { @ids.swap_remove(key) }
-  @keys.truncate(kept)
+  // The scores that the remaining batches left go on holding.
+  claim every key: K {
+    every time: Moment {
+      @score_at(key, time)
+        == if @latest() is some(latest) {
+          (old self).score_at(key, min(time, latest))
+        } else {
+          none
+        }
+    }
+  }
+
+  claim (old self).continues(self, from)
+  claim terminates
+  claim never panics
+
+  @timeline.take_back(from)
+  proof timeline.cut_keeps_arrivals(old @timeline.careers, @timeline.careers, from)
+  @drop_unused_ids()
 }
 
 // Returns the moment of the latest batch, or none if there hasn't been one.
-pub fn Ranking.latest(self) -> Moment? { @timeline.latest() }
+pub fn Ranking.latest(self) -> Moment? {
+  claim if result is some(latest) { @has_batch_at(latest) }
+  claim every time: Moment {
+    if @has_batch_at(time) { result is some(latest) and time <= latest }
+  }
+
+  @timeline.latest()
+}
 
 // Returns the score in force at a moment, or none if the key was absent.
 pub fn Ranking.score_at(self, key: K, time: Moment) -> S? {
@@ -281,6 +313,7 @@ pub fn Ranking.always_in_top(self, period: Period, top: Rank = 10) -> List<K> {
 fn Ranking.apply(edit self, now: Moment, change: Change<K, S>) {
   proved require @latest() == now and not has_nan(change)
   claim @latest() == now and @continues(old self, now)
+  claim @timeline.batch_times == old @timeline.batch_times
   claim if change is :set(key, score)
       and (old self).is_newcomer(key, now)
       and (old self).score_at(key, now) != score {
@@ -320,6 +353,7 @@ fn Ranking.set_score(edit self, key: K, now: Moment, score: S?) {
   proved require @latest() == now and score == score
   proved require score is none or not @is_newcomer(key, now) or @ids.get(key) == @keys.size - 1
   claim @latest() == now and @continues(old self, now) and @keys == old @keys
+  claim @timeline.batch_times == old @timeline.batch_times
   claim every other: K {
     every time: Moment {
       @score_at(other, time)
@@ -337,12 +371,28 @@ fn Ranking.give_new_id(edit self, key: K) {
   proved require every time: Moment { @score_at(key, time) is none }
   claim @keys == old @keys + [key] and @ids.get(key) == @keys.size - 1
   claim @latest() == (old self).latest() and every now: Moment { @continues(old self, now) }
+  claim @timeline.batch_times == old @timeline.batch_times
   claim every other: K {
     every time: Moment { @score_at(other, time) == (old self).score_at(other, time) }
   }
 
   @ids[key] = @timeline.add_id()
   @keys.push(key)
+}
+
+// This changes no answer. It frees the keys that only came in batches that were taken back.
+fn Ranking.drop_unused_ids(edit self) {
+  claim every now: Moment { (old self).continues(self, now) }
+  claim @timeline.batch_times == old @timeline.batch_times
+  claim every key: K {
+    every time: Moment { @score_at(key, time) == (old self).score_at(key, time) }
+  }
+
+  @timeline.drop_unused_ids()
+
+  kept = @timeline.careers.size
+  for key in @keys[kept..] { @ids.swap_remove(key) }
+  @keys.truncate(kept)
 }
 
 // A NaN is neither better nor worse than any score, so it has no place in the order.
@@ -394,6 +444,8 @@ spec fn keys_after<K: Key + Owned + Copy, S: Owned + Copy + Ordered>(
   is_repeat = score_after(rest, key, earlier.score_at(key, now)) == score
   if earlier.is_newcomer(key, now) and not is_repeat { keys + [key] } else { keys }
 }
+
+spec fn Ranking.has_batch_at(self, time: Moment) -> Bool { @timeline.batch_times.has(time) }
 
 spec fn Ranking.is_newcomer(self, key: K, now: Moment) -> Bool {
   every time: Moment {

@@ -29,6 +29,13 @@ fn award<K: Key + Owned + Copy, S: Owned + Copy + Ordered>(
   chart.record(now, [:set(key, score)])
 }
 
+fn undo<K: Key + Owned + Copy, S: Owned + Copy + Ordered>(edit chart: Ranking<K, S>, from: Moment) {
+  claim if chart.latest() is some(latest) { latest < from }
+  claim never panics
+
+  chart.take_back(from)
+}
+
 fn count_mentions<K: Key + Owned + Copy, S: Owned + Copy + Ordered>(
   chart: Ranking<K, S>,
   key: K,
@@ -50,6 +57,8 @@ fn describe<K: Key + Owned + Copy, S: Owned + Copy + Ordered>(key: K, score: S) 
   period = Period { from: Moment.epoch(), until: Moment.epoch() + 1h }
   var chart = Ranking<K, S>.new(:dense)
   award(edit chart, period.from, key, score)
+  chart.record(period.from + 1m, [:remove(key)])
+  undo(edit chart, period.from + 1m)
   Console.print("{count_mentions(chart, key, period)}")
 }
 

@@ -2,7 +2,7 @@
 // key. They're read from each version in which its row may have changed.
 
 import ./period { Period }
-import ./standings { Id, Positions }
+import ./standings { Id, Positions, equal_entries_rank_alike }
 import ./timeline { Timeline }
 
 // A period in which a key kept one rank and one score.
@@ -37,6 +37,10 @@ pub fn stints<S: Owned + Copy + Ordered>(
       if span.has(time) {
         timeline.entry_at(id, time) == entry and timeline.counted_rank(id, time) == rank
       }
+    } by {
+      // With floats, the search is very long without these.
+      equal_entries_rank_alike(standings)
+      equal_entries_rank_alike(timeline.standings_at(time))
     }
 
     add_stint(edit found, Stint { period: span, rank, score: entry.score })

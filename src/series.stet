@@ -50,7 +50,7 @@ fn Series.after_steps(self, count: Int) -> read T {
 // Sets the value from a moment on. A value that was set at that same moment leaves no trace.
 internal fn Series.set(edit self, since: Moment, take value: T) {
   proved require @is_settled_by(since)
-  claim @is_settled_by(since)
+  claim @is_settled_by(since) and @adds_step_to(old self, since)
   claim every time: Moment {
     if time < since {
       identical(@at(time), (old self).at(time))
@@ -65,5 +65,24 @@ internal fn Series.set(edit self, since: Moment, take value: T) {
 
 // Removes the steps at a moment or later, so that the value before them goes on holding.
 internal fn Series.take_back(edit self, from: Moment) {
+  claim @is_cut_from(old self, from)
+
   @steps.truncate(@steps.partition_point(step => step.since < from))
+}
+
+// Whether this has a step, keeps the moments of another series' steps, and adds none but `since`.
+pub spec fn Series.adds_step_to(self, earlier: Series<T>, since: Moment) -> Bool {
+  @steps.size >= max(1, earlier.steps.size)
+    and every i, step in @steps { step.since == (earlier.steps.get(i)?.since else since) }
+}
+
+// Whether this is another series without its steps from a moment on.
+pub spec fn Series.is_cut_from(self, whole: Series<T>, from: Moment) -> Bool {
+  identical(@initial, whole.initial)
+    and @steps.size <= whole.steps.size
+    and (every i, step in whole.steps { (i < @steps.size) == (step.since < from) })
+    and (every i, step in @steps { step.since == whole.steps[i].since })
+    and every time: Moment {
+      identical(@at(time), if time < from { whole.at(time) } else { whole.just_before(from) })
+    }
 }

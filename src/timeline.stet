@@ -1,6 +1,6 @@
 // The standings at every moment, and the entry that each key had in them.
 
-part proofs/timeline
+part proofs/take_back, proofs/timeline
 
 import ./period { Period }
 import ./rules { Order, Ties }
@@ -15,6 +15,8 @@ pub data Move<S: Owned + Copy + Ordered> {
   added: Entry<S>?,
   disturbed: Positions,
 }
+
+fn Move.id(self) -> Id? { @removed?.id else @added?.id }
 
 pub type Timeline<S: Owned + Copy + Ordered> {
   versions: Series<Standings<S>>,
@@ -32,7 +34,9 @@ pub type Timeline<S: Owned + Copy + Ordered> {
         == (entry.id < @careers.size and @careers[entry.id].at(time) == entry)
     }
   }
-  claim every time: Moment { @versions.at(time).order == @versions.initial.order }
+  claim every time: Moment {
+    @versions.at(time).has_rules(@versions.initial.order, @versions.initial.ties)
+  }
   claim every career in @careers { career.initial is none }
   claim every time: Moment {
     every id, career in @careers {
@@ -46,9 +50,6 @@ pub type Timeline<S: Owned + Copy + Ordered> {
       @versions.is_settled_by(time) and every career in @careers { career.is_settled_by(time) }
     }
   }
-  claim every j in 0..@batch_times.size {
-    every i in 0..j { @batch_times[i] < @batch_times[j] }
-  }
   claim every move in @moves { @batch_times.last() is some(latest) and move.time <= latest }
   claim every j in 0..@moves.size {
     every i in 0..j { @moves[i].time <= @moves[j].time }
@@ -58,6 +59,8 @@ pub type Timeline<S: Owned + Copy + Ordered> {
   // Replaying the moves up to a moment gives each key the entry that it had then.
   claim every id: Id { is_chain(@moves, id, none) }
   claim replay_to(@moves, @careers)
+  // The moves lead to every career that a batch changed, so taking it back can skip the others.
+  claim account_for_steps(@moves, @careers) and come_from_batches(@moves, @versions, @batch_times)
 
 pub fn Timeline.new(order: Order, ties: Ties) -> Timeline<S> {
   Timeline { versions: Series.new(Standings.new(order, ties)), careers: [] }
@@ -135,6 +138,13 @@ pub fn Timeline.quiet_start(self, period: Period, watched: Positions) -> Period 
     }
   }
 
+  // It skips every move that's wholly above or below those rows.
+  claim result.until == period.until or any move in @moves {
+    move.time == result.until
+      and move.disturbed.first < watched.end
+      and watched.first < move.disturbed.end
+  }
+
   for move in @moves[@count_moves_by(period.from)..] {
     if move.time >= period.until { break }
     if move.disturbed.overlaps(watched) { return Period { ..period, until: move.time } }
@@ -198,18 +208,55 @@ pub fn Timeline.set_score(edit self, id: Id, now: Moment, score: S?) {
 
   // The prover can't find this from scratch, as an importer's release would have to.
   proof replay_follows_move(old @moves, @moves[@moves.size - 1], old @careers, @careers, id)
+  proof steps_follow_move(old @moves, @moves[@moves.size - 1], old @careers, @careers, id)
 }
 
 // Removes the batches at a moment or later. It only visits the careers that they changed.
 pub fn Timeline.take_back(edit self, from: Moment) {
-  kept = @moves.partition_point(move => move.time < from)
-  for move in @moves[kept..] {
-    if (move.removed else move.added) is some(entry) { @careers[entry.id].take_back(from) }
+  claim @versions.is_cut_from(old @versions, from) and are_cut_from(@careers, old @careers, from)
+  claim every time: Moment {
+    @batch_times.has(time) == (time < from and (old @batch_times).has(time))
   }
 
+  claim (old self).continues(self, from)
+  claim every time: Moment {
+    every id in 0..@careers.size {
+      @entry_at(id, time)
+        == if @latest() is some(latest) { (old self).entry_at(id, min(time, latest)) } else { none }
+    }
+  }
+
+  kept = @moves.partition_point(move => move.time < from)
+  cut_careers(edit @careers, @moves, kept, from)
   @moves.truncate(kept)
   @versions.take_back(from)
   @batch_times.truncate(@batch_times.partition_point(time => time < from))
+
+  proof cut_keeps_entries(old self, @versions, @careers, from)
+  proof cut_keeps_steps(old @moves, kept, old @careers, @careers, from)
+  proof cut_keeps_replay(old @moves, kept, old @careers, @careers, from)
+  proof cut_keeps_rows(old @moves, kept, old @versions, @versions, from)
+}
+
+// Takes back the careers of the keys that moved, apart from in the first `kept` moves.
+fn cut_careers<S: Owned + Copy + Ordered>(
+  edit careers: List<Series<Entry<S>?>>,
+  moves: [Move<S>],
+  kept: Size,
+  from: Moment,
+) {
+  proved require are_first_before(moves, kept, from) and account_for_steps(moves, careers)
+  claim are_cut_from(careers, old careers, from)
+
+  for done in kept..moves.size {
+    invariant careers.size == (old careers).size
+    invariant every id, career in careers {
+      career.is_cut_from((old careers)[id], from)
+        or (identical(career, (old careers)[id]) and every i in kept..done { moves[i].id() != id })
+    }
+
+    if moves[done].id() is some(id) { careers[id].take_back(from) }
+  }
 }
 
 // A key that ends a batch with the score that it had before keeps its place among its equals,

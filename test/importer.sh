@@ -21,6 +21,8 @@ fn describe<S: Owned + Copy + Ordered>(low: S, high: S) {
   period = Period { from: Moment.epoch(), until: Moment.epoch() + 1h }
   var chart = Ranking<Text, S>.new(:dense)
   chart.record(period.from, [:set("ann", low), :set("bo", high)])
+  chart.record(period.from + 1m, [:remove("bo")])
+  chart.take_back(period.from + 1m)
 
   rank = chart.rank_at("ann", period.from) else 0
   leaders = chart.top_at(period.from, top: 1).map(row => row.key)
