@@ -249,7 +249,6 @@ fn cut_careers<S: Owned + Copy + Ordered>(
   claim are_cut_from(careers, old careers, from)
 
   for done in kept..moves.size {
-    invariant careers.size == (old careers).size
     invariant every id, career in careers {
       career.is_cut_from((old careers)[id], from)
         or (identical(career, (old careers)[id]) and every i in kept..done { moves[i].id() != id })

@@ -96,13 +96,6 @@ proof fn cut_keeps_replay<S: Owned + Copy + Ordered>(
   claim replay_to(moves[..kept], after)
 
   prove if from - 1us < from { are_first_by(moves, kept, from - 1us) } else { kept == 0 }
-  prove every time: Moment {
-    every count in 0..=kept {
-      if are_first_by(moves[..kept], count, time) {
-        if time < from { are_first_by(moves, count, time) } else { count == kept }
-      }
-    }
-  }
 }
 
 proof fn cut_keeps_rows<S: Owned + Copy + Ordered>(
@@ -132,7 +125,6 @@ proof fn cut_keeps_entries<S: Owned + Copy + Ordered>(
   }
 }
 
-// A key that's left arrived when it did before, if it arrives at all.
 pub proof fn cut_keeps_arrivals<S: Owned + Copy + Ordered>(
   before: [Series<Entry<S>?>],
   after: [Series<Entry<S>?>],
@@ -142,6 +134,7 @@ pub proof fn cut_keeps_arrivals<S: Owned + Copy + Ordered>(
   require every id, career in after { career.is_cut_from(before[id], from) }
   claim are_in_order_of_arrival(after)
 
+  // If a key still arrives at all, it does so when it did before.
   prove every id, career in after {
     if arrival(career) is some(first) { first < from and arrival(before[id]) == first }
   }
