@@ -13,9 +13,12 @@ None.
 7. Batches that I take back leave no trace in any answer, now or after I record more.
 8. Taking batches back never changes an answer about a moment before `from`.
 9. Questions about a period skip changes that are far from the rows that I asked about.
+10. After a correction, every answer is what I'd have got by recording the corrected scores in the first place, now and after I record, take back or correct more.
+11. A correction changes no other key's score, none of its own key's scores outside its period (which may have no end), and no answer about a moment before it starts.
+12. A list of corrections takes effect whole or not at all, and nobody gains or loses a place, a stay or a tie by a state that existed only partway through it.
 
 ## Other rules
-- A batch that's dated before the latest one is refused, so sort a backlog before recording it.
+- A batch that's dated before the latest one is refused, so sort a backlog before recording it, or give it to `correct`.
 - Under `:first_to_score`, a dead heat goes to the key that first appeared in the ranking, even if it has been away since. Keys that first appeared together go by the order of the changes that gave them their scores.
 - "Most of a period" is strictly over half of its time, in one stay or in several.
 - A change gives a new score, and not an amount to add.
@@ -29,3 +32,9 @@ None.
 - Leaving the ranking ends a stay. Of two equally long stays, the earlier is the longest.
 - Keys with equal time in the top are listed in the order that they first appeared in the ranking.
 - Nobody is in the top during an empty period.
+- A correction gives its key a score, or makes it absent, throughout its period. At the period's end, the key goes back to what it had at that moment before the call. A period that ends after `latest()` has no end, and an empty one does nothing.
+- Where several corrections in a call cover one key at one moment, the last listed counts. A later call works on the corrected past.
+- A list of corrections is refused if any has a NaN or starts after `latest()`, even an empty or overridden one. The refusal names the first such correction. If that one has both faults, it's called too late, as a batch would be.
+- Of keys that first appear together after a correction, those that had already appeared by that moment keep their order. The others follow as if the corrections that cover that moment were one batch. A key that's left with no score at any moment has never appeared.
+- A correction doesn't change `latest()`. The start and the end of a period that isn't empty count as batches, apart from an end after `latest()`. So `take_back(from)` doesn't undo what a correction did before `from`.
+- A call of `correct` takes about as long as recording the changes from its earliest start onward. Afterwards the ranking is about as small and quick as one that was recorded correctly.
