@@ -3,12 +3,14 @@
 
 pub module
 
-part src/proofs/rankings
+part src/corrections, src/proofs/rankings
 
 import ./src/history
+import ./src/overlaps { Layer }
 import ./src/period as periods
 import ./src/rules
 import ./src/sequence
+import ./src/series { Series }
 import ./src/standings { Id }
 import ./src/tenure
 import ./src/timeline { Timeline, are_in_order_of_arrival, arrival }
@@ -21,6 +23,9 @@ pub type Ties = rules.Ties
 
 // `set` gives a key a new score, and brings it in if it's absent. `remove` takes it out.
 pub type Change<K, S = Int> = set(K, S) | remove(K)
+
+// Says that throughout a period a key had a score, or was absent, whatever was recorded for it.
+pub data Correction<K, S = Int> { period: Period, change: Change<K, S> }
 
 // A line of the ranking at some moment.
 pub data Row<K, S = Int> { rank: Int, key: K, score: S }
@@ -38,6 +43,20 @@ pub Refusal is Shown {
     match self {
       :earlier_than(latest) => "a batch can't be earlier than the latest one, at {latest}"
       :not_a_number(index) => "the score at index {index} of the batch is not a number"
+    }
+  }
+}
+
+// Why a list of corrections was refused, with the index of the first one that's at fault.
+pub type CorrectionRefusal =
+  | too_late(Int)      // It starts after the latest batch, or there is no batch.
+  | not_a_number(Int)  // Its score is or contains a NaN.
+
+pub CorrectionRefusal is Shown {
+  fn text(self) -> LogLine {
+    match self {
+      :too_late(index) => "the correction at index {index} starts later than any batch"
+      :not_a_number(index) => "the score of the correction at index {index} is not a number"
     }
   }
 }
@@ -134,6 +153,25 @@ pub fn Ranking.take_back(edit self, from: Moment) {
   @timeline.take_back(from)
   proof timeline.cut_keeps_arrivals(old @timeline.careers, @timeline.careers, from)
   @drop_unused_ids()
+}
+
+// Rewrites the past as if the corrected scores had been recorded in the first place. At a period's
+// end, its key goes back to what it had then, but a period that ends after the latest batch has no
+// end. The corrections take effect together, and if several cover one key at one moment, the last
+// counts. This takes about as long as recording the changes from the earliest start onward.
+pub fn Ranking.correct(edit self, corrections: [Correction<K, S>]) fails CorrectionRefusal {
+  for index, correction in corrections {
+    if @is_too_late(correction) { fail :too_late(index) }
+    if has_nan(correction.change) { fail :not_a_number(index) }
+  }
+
+  edges = @edges_of(corrections)
+  start = edges.map(edge => edge.time).min() else return
+
+  rewrites = @rewrites_at(@moves_from(start) + edges, corrections)
+  moments = in_order(@timeline.batch_times_from(start) + edges.map(edge => edge.time))
+  @take_back(start)
+  @replay(moments, rewrites)
 }
 
 // Returns the moment of the latest batch, or none if there hasn't been one.

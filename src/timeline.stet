@@ -125,6 +125,17 @@ internal fn Timeline.moves_between(self, earlier: Moment, later: Moment) -> [Mov
   @moves[first..end]
 }
 
+// Returns the moment and the id of each move that was made at a moment or later, oldest first.
+pub fn Timeline.movers_from(self, from: Moment) -> List<(Moment, Id)> {
+  @moves[@moves.partition_point(move => move.time < from)..].map(
+    move => (move.time, move.id() else panic("a move adds or removes an entry"))
+  )
+}
+
+pub fn Timeline.batch_times_from(self, from: Moment) -> [Moment] {
+  @batch_times[@batch_times.partition_point(time => time < from)..]
+}
+
 // Returns the start of a period, up to the first move that may have changed one of the watched
 // rows.
 pub fn Timeline.quiet_start(self, period: Period, watched: Positions) -> Period {

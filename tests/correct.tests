@@ -1,0 +1,158 @@
+// Examples of correcting the past.
+
+import rankings { Change, Correction, CorrectionRefusal, Period, Ranking, Stint, Tenure }
+
+fn hour(n: Int) -> Moment { Moment.epoch() + n * 1h }
+
+fn hours(from: Int, until: Int) -> Period { Period { from: hour(from), until: hour(until) } }
+
+fn during(from: Int, until: Int, take change: Change<Text>) -> Correction<Text> {
+  Correction { period: hours(from, until), change }
+}
+
+fn stint(from: Int, until: Int, rank: Int, score: Int) -> Stint {
+  Stint { period: hours(from, until), rank, score }
+}
+
+fn page(chart: Ranking<Text>, time: Moment) -> Text {
+  chart.page_at(time, 0, 10).map(row => "{row.rank} {row.key} {row.score}").join(", ")
+}
+
+test "a correction holds throughout its period, and changes the others' ranks" {
+  var chart = Ranking<Text>.new(:competition)
+  chart.record(hour(0), [:set("ann", 5), :set("bo", 3)])
+  chart.record(hour(2), [:set("bo", 4)])
+  chart.record(hour(4), [:set("cy", 1)])
+  chart.correct([during(1, 3, :set("bo", 9))])
+  expect chart.history("bo", hours(0, 6))
+    == [stint(0, 1, 2, 3), stint(1, 3, 1, 9), stint(3, 6, 2, 4)]
+  expect chart.history("ann", hours(0, 6))
+    == [stint(0, 1, 1, 5), stint(1, 3, 2, 5), stint(3, 6, 1, 5)]
+  expect chart.latest() == hour(4)
+  expect chart.record(hour(3), []) fails :earlier_than(hour(4))
+}
+
+fn adding(
+  points: Int,
+  league: Ranking<Text>,
+  team: Text,
+  period: Period,
+) -> List<Correction<Text>> {
+  league.history(team, period).map(held => {
+    Correction { period: held.period, change: Change<Text>.set(team, held.score + points) }
+  })
+}
+
+test "an overturned result holds until each team's next change" {
+  var league = Ranking<Text>.new(:competition)
+  league.record(hour(1), [:set("ann", 3), :set("bo", 0), :set("cy", 1)])
+  league.record(hour(2), [:set("ann", 4), :set("bo", 3)])
+  league.record(hour(3), [:set("ann", 7), :set("cy", 5)])
+  season = hours(1, 10)
+  league.correct(adding(-3, league, "ann", season) + adding(3, league, "bo", season))
+  expect page(league, hour(1)) == "1 bo 3, 2 cy 1, 3 ann 0"
+  expect page(league, hour(2)) == "1 bo 6, 2 cy 1, 2 ann 1"
+  expect page(league, hour(each(3, 20))) == "1 bo 6, 2 cy 5, 3 ann 4"
+  expect league.ever_in_top(season, top: 1) == [Tenure { key: "bo", time: 9h }]
+
+  league.record(hour(4), [:set("ann", 7)])
+  expect league.rank_at("ann", hour(4)) == 1 and league.rank_at("ann", hour(20)) == 1
+}
+
+test "a key that's removed for a period gives up its dense rank, and its time in the top" {
+  var chart = Ranking<Text>.new(:dense, :lowest_first)
+  chart.record(hour(0), [:set("ann", 1), :set("bo", 2), :set("cy", 2), :set("dee", 3)])
+  chart.record(hour(2), [:set("ann", 0)])
+  chart.record(hour(6), [])
+  chart.correct([during(0, 4, :remove("ann"))])
+  expect page(chart, hour(3)) == "1 bo 2, 1 cy 2, 2 dee 3"
+  expect page(chart, hour(4)) == "1 ann 0, 2 bo 2, 2 cy 2, 3 dee 3"
+  expect chart.ever_in_top(hours(0, 6), top: 1) == [
+    Tenure { key: "bo", time: 4h },
+    Tenure { key: "cy", time: 4h },
+    Tenure { key: "ann", time: 2h },
+  ]
+}
+
+test "filling a gap joins two spells, and making one splits them" {
+  var chart = Ranking<Text>.new(:first_to_score)
+  chart.record(hour(0), [:set("ann", 5)])
+  chart.record(hour(1), [:set("bo", 5)])
+  chart.record(hour(2), [:set("ann", 6)])
+  chart.record(hour(3), [:set("ann", 5)])
+  expect chart.rank_at("bo", hour(3)) == 1
+
+  chart.correct([during(2, 3, :set("ann", 5))])
+  expect chart.history("ann", hours(0, 10)) == [stint(0, 10, 1, 5)]
+
+  chart.correct([during(2, 3, :remove("ann")), during(2, 3, :set("ann", 5))])
+  expect chart.history("ann", hours(0, 10)) == [stint(0, 10, 1, 5)]
+
+  chart.correct([during(2, 3, :remove("ann"))])
+  expect chart.stays("bo", hours(0, 10), top: 1) == [hours(2, 10)]
+}
+
+test "a correction changes which key first appeared" {
+  var chart = Ranking<Text>.new(:first_to_score)
+  chart.record(hour(0), [:set("ann", 1)])
+  chart.record(hour(1), [:set("bo", 2)])
+  chart.record(hour(2), [:set("cy", 3)])
+  chart.correct([
+    during(1, 2, :set("dee", 0)),
+    during(1, 2, :set("cy", 2)),
+    during(0, 1, :remove("ann")),
+  ])
+  expect chart.size_at(hour(0)) == 0
+  expect page(chart, hour(1)) == "1 bo 2, 2 cy 2, 3 ann 1, 4 dee 0"
+
+  chart.record(hour(5), [:set("cy", 9), :set("dee", 9), :set("bo", 9), :set("ann", 9)])
+  expect page(chart, hour(5)) == "1 ann 9, 2 bo 9, 3 dee 9, 4 cy 9"
+}
+
+test "taking back cuts the corrected past, where each start and end is a batch" {
+  var chart = Ranking<Text>.new(:competition)
+  chart.record(hour(0), [:set("ann", 5)])
+  chart.record(hour(8), [:set("bo", 1)])
+  chart.correct([during(1, 6, :set("ann", 7)), during(2, 4, :remove("ann"))])
+  expect chart.history("ann", hours(0, 10))
+    == [stint(0, 1, 1, 5), stint(1, 2, 1, 7), stint(4, 6, 1, 7), stint(6, 10, 1, 5)]
+
+  chart.take_back(hour(5))
+  expect chart.latest() == hour(4)
+  expect chart.history("ann", hours(0, 10)).last() == stint(4, 10, 1, 7)
+  expect chart.record(hour(3), []) fails :earlier_than(hour(4))
+}
+
+fn sample(key: Text, load: F64, period: Period) -> Correction<Text, F64> {
+  Correction { period, change: :set(key, load) }
+}
+
+test "a list with a late correction or a NaN is refused whole" {
+  var load = Ranking<Text, F64>.new(:competition)
+  first = sample("bo", 1.0, hours(0, 1))
+  load.correct([])
+  expect load.correct([first]) fails :too_late(0)
+
+  load.record(hour(2), [:set("ann", 5.0)])
+  expect load.correct([first, sample("ann", 6.0, hours(3, 4))]) fails :too_late(1)
+  expect load.correct([first, sample("ann", 0.0 / 0.0, hours(1, 1))]) fails :not_a_number(1)
+  expect load.history("bo", hours(0, 10)).is_empty()
+
+  load.correct([first])
+  expect load.history("bo", hours(0, 10)) == [Stint { period: hours(0, 1), rank: 1, score: 1.0 }]
+}
+
+test "a refusal names the first correction at fault, even if it's empty or overridden" {
+  var load = Ranking<Text, F64>.new(:competition)
+  load.record(hour(2), [:set("ann", 5.0)])
+
+  (nan, late) = (sample("ann", 0.0 / 0.0, hours(0, 1)), sample("ann", 1.0, hours(3, 3)))
+  expect load.correct([nan, sample("ann", 1.0, hours(0, 1)), late]) fails :not_a_number(0)
+  expect load.correct([late, nan]) fails :too_late(0)
+  expect load.correct([sample("ann", 0.0 / 0.0, hours(3, 4))]) fails :too_late(0)
+
+  expect "{CorrectionRefusal.too_late(1)}"
+    == "the correction at index 1 starts later than any batch"
+  expect "{CorrectionRefusal.not_a_number(2)}"
+    == "the score of the correction at index 2 is not a number"
+}
