@@ -1,8 +1,8 @@
 // Gives the package and the model the same batches, and compares all their answers.
 
 import random
-import rankings { Change, Order, Period, Ranking, Row, Ties }
-import ./model { Batch, Model, Replay }
+import rankings { Correction, Order, Period, Ranking, Row, Ties }
+import ./model { Batch, Model, Replay, change_to }
 
 // With so few keys and scores, ties and repeated keys are common.
 type FewKeys = Int where 0 <= it < 6
@@ -71,10 +71,12 @@ test "a larger ranking agrees with the model" {
 // With so few moments, batches are often late or share one. They're a microsecond apart.
 type FewMoments = Int where 0 <= it < 8
 type Scores = List<(FewKeys, FewScores?)> where it.size <= 4
-type Call = record(FewMoments, Scores) | take_back(FewMoments)
+data Fix { from: FewMoments, length: FewMoments, key: FewKeys, score: FewScores? }
+type Fixes = List<Fix> where it.size <= 6
+type Call = record(FewMoments, Scores) | take_back(FewMoments) | correct(Fixes)
 type Calls = List<Call> where it.size <= 16
 
-test "rankings agree with the model after batches are taken back" (
+test "rankings agree with the model after batches are taken back or corrected" (
   ties: Ties,
   order: Order,
   start: Start,
@@ -98,17 +100,42 @@ test "ties agree with the model when the past is often taken back and rewritten"
     }
 
     now += rng.below(2)
-    scores = List.filled_by(rng.below(4), _ => {
-      change: (FewKeys, FewScores?) =
-        (rng.below(6), if rng.below(4) == 0 { none } else { rng.below(2) })
-      change
-    })
-
-    calls.push(:record(now, scores))
+    calls.push(:record(now, List.filled_by(rng.below(4), _ => random_change(edit rng))))
   }
 
   keys = [0, 1, 2, 3, 4, 5]
   expect_same_calls(:first_to_score, :highest_first, Moment.epoch(), calls, keys, scores: [0, 1])
+}
+
+// Here no correction is late. They often overlap, and bring keys in together or leave them no
+// score.
+test "ties agree with the model when the past is often corrected" (seed: u16) {
+  var rng = random.new(seed), now = 1 + rng.below(3)
+  var calls: List<Call> = [:record(now, [])]
+  for _ in 0..8 {
+    fixes = List.filled_by(1 + rng.below(6), _ => Fix {
+      from: rng.below(now + 1),
+      length: rng.below(8),
+      key: rng.below(6),
+      score: if rng.below(3) == 0 { none } else { rng.below(2) },
+    })
+
+    calls.push(:correct(fixes))
+    now = min(now + rng.below(2), 7)
+    if rng.below(4) == 0 {
+      now = rng.below(now + 1)
+      calls.push(:take_back(now))
+    }
+
+    calls.push(:record(now, List.filled_by(rng.below(4), _ => random_change(edit rng))))
+  }
+
+  keys = [0, 1, 2, 3, 4, 5]
+  expect_same_calls(:first_to_score, :highest_first, Moment.epoch(), calls, keys, scores: [0, 1])
+}
+
+fn random_change(edit rng: random.Rng) -> (FewKeys, FewScores?) {
+  (rng.below(6), if rng.below(4) == 0 { none } else { rng.below(2) })
 }
 
 // After each call, this asks about every key and moment, including those that were taken back.
@@ -137,6 +164,21 @@ fn expect_same_calls<K: Key + Owned + Copy, S: Owned + Copy + Ordered>(
         ranking.take_back(moments[at])
         model.take_back(moments[at])
       }
+      :correct(fixes) => {
+        corrections = fixes.map(fix => Correction {
+          period: Period { from: moments[fix.from], until: moments[fix.from] + fix.length * 1us },
+          change: change_to(keys[fix.key], fix.score.map(i => scores[i])),
+        })
+
+        is_late =
+          corrections.map(listed => model.batches.all(batch => batch.time < listed.period.from))
+        if is_late.find(true) is some(index) {
+          expect ranking.correct(corrections) fails :too_late(index)
+        } else {
+          ranking.correct(corrections)
+          model.correct(corrections)
+        }
+      }
     }
 
     expect ranking.latest() == model.latest()
@@ -159,10 +201,6 @@ fn expect_same_story<K: Key + Owned + Copy, S: Owned + Copy + Ordered>(
   }
 
   expect_agreement(model, tops: [1, 2, 3, 7])
-}
-
-fn change_to<K: Copy, S: Copy>(key: K, score: S?) -> Change<K, S> {
-  if score is some(value) { :set(key, value) } else { :remove(key) }
 }
 
 fn expect_agreement<K: Key + Owned + Copy, S: Owned + Copy + Ordered>(

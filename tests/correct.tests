@@ -156,3 +156,50 @@ test "a refusal names the first correction at fault, even if it's empty or overr
   expect "{CorrectionRefusal.not_a_number(2)}"
     == "the score of the correction at index 2 is not a number"
 }
+
+test "newcomers who tie go by the corrections that cover their first moment, as in one batch" {
+  var chart = Ranking<Text>.new(:first_to_score)
+  chart.record(hour(9), [])
+  chart.correct([
+    during(1, 2, :set("dee", 1)),  // This is overridden.
+    during(0, 2, :set("cy", 5)),   // So is this, but only until hour 1.
+    during(0, 1, :remove("cy")),
+    during(1, 3, :set("bo", 5)),
+    during(1, 2, :set("ann", 5)),
+    during(1, 2, :set("dee", 5)),
+    during(1, 2, :set("bo", 5)),  // This only repeats a score.
+  ])
+  expect page(chart, hour(1)) == "1 cy 5, 2 bo 5, 3 ann 5, 4 dee 5"
+}
+
+test "a key that's left with no score has never appeared" {
+  var chart = Ranking<Text>.new(:first_to_score)
+  chart.record(hour(0), [:set("ann", 1), :set("bo", 1)])
+  chart.correct([during(0, 1, :remove("ann"))])
+  chart.record(hour(2), [:set("ann", 5), :set("bo", 5)])
+  expect page(chart, hour(2)) == "1 bo 5, 2 ann 5"
+}
+
+test "a period that ends at the latest batch has an end, and one that ends just after has none" {
+  var chart = Ranking<Text>.new(:competition)
+  chart.record(hour(2), [:set("ann", 5), :set("bo", 3)])
+  chart.correct([
+    during(1, 2, :set("ann", 6)),
+    Correction { period: Period { from: hour(1), until: hour(2) + 1us }, change: :set("bo", 4) },
+  ])
+  expect page(chart, hour(each(2, 20))) == "1 ann 5, 2 bo 4"
+  expect chart.latest() == hour(2)
+}
+
+test "a correction can cover all of time" {
+  first = Moment.checked_from_micros(-(1 << 59)) else panic("that's the earliest Moment")
+  last = Moment.checked_from_micros(1 << 59) else panic("that's the latest Moment")
+  var chart = Ranking<Text>.new(:competition)
+  chart.record(first, [:set("ann", 1)])
+  chart.record(last, [:set("ann", 2)])
+  chart.correct([
+    Correction { period: Period { from: first, until: last }, change: :set("ann", 3) },
+  ])
+  expect page(chart, first) == "1 ann 3" and page(chart, last - 1us) == "1 ann 3"
+  expect page(chart, last) == "1 ann 2"
+}

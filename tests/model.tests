@@ -1,7 +1,7 @@
 // A slow, plain ranking. It keeps only the batches, and replays and sorts them for every question.
 // It shares only types with the package.
 
-import rankings { Change, Order, Period, Row, Stint, Tenure, Ties }
+import rankings { Change, Correction, Order, Period, Row, Stint, Tenure, Ties }
 
 pub data Batch<K: Owned, S: Owned> { time: Moment, changes: List<Change<K, S>> }
 
@@ -14,6 +14,58 @@ pub data Model<K: Key + Owned + Copy, S: Owned + Copy + Ordered> {
 pub fn Model.latest(self) -> Moment? { @batches.last()?.time }
 
 pub fn Model.take_back(edit self, from: Moment) { @batches.retain(batch => batch.time < from) }
+
+// Replaces all the batches with ones that give every key its corrected score.
+pub fn Model.correct(edit self, corrections: [Correction<K, S>]) {
+  latest = @latest() else return
+  var times = @batches.map(batch => batch.time)
+  for correction in corrections {
+    period = correction.period
+    if period.from < period.until { times.extend([period.from, period.until]) }
+  }
+
+  times.retain(time => time <= latest)
+  times.sort()
+  times.dedup()
+
+  var keys = @keys()
+  for correction in corrections { _ = keys.push_unique(key_of(correction.change)) }
+
+  @batches = times.map(time => {
+    covering = corrections.filter(listed => listed.period.from <= time < listed.period.until)
+    Batch { time, changes: @corrected_batch(time, covering.map(listed => listed.change), keys) }
+  })
+}
+
+// The keys that had already appeared come first, in their order, and then the list's other changes.
+fn Model.corrected_batch(
+  self,
+  time: Moment,
+  listed: [Change<K, S>],
+  keys: [K],
+) -> List<Change<K, S>> {
+  appeared = keys.filter(key => {
+    @batches.any(batch => batch.time <= time and @score_at(key, batch.time) is not none)
+  })
+
+  var changes = List<Change<K, S>>()
+  for key in appeared {
+    changes.push(
+      listed.last_where(change => key_of(change) == key) else change_to(key, @score_at(key, time))
+    )
+  }
+
+  // Any other key is absent, unless the list gives it a score.
+  for key in keys {
+    if not appeared.has(key) { changes.push(:remove(key)) }
+  }
+
+  changes + listed.filter(change => not appeared.has(key_of(change)))
+}
+
+pub fn change_to<K: Copy, S: Copy>(key: K, score: S?) -> Change<K, S> {
+  if score is some(value) { :set(key, value) } else { :remove(key) }
+}
 
 pub fn Model.score_at(self, key: K, time: Moment) -> S? {
   var found: S? = none
