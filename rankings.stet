@@ -171,6 +171,10 @@ pub fn Ranking.correct(edit self, corrections: [Correction<K, S>]) fails Correct
   rewrites = @rewrites_at(@moves_from(start) + edges, corrections)
   moments = in_order(@timeline.batch_times_from(start) + edges.map(edge => edge.time))
   @take_back(start)
+
+  // The corrected past may be far smaller. A long past isn't copied to free the room of a short
+  // one.
+  if @timeline.move_count() <= rewrites.size + moments.size { @free_spare_room() }
   @replay(moments, rewrites)
 }
 
@@ -431,6 +435,12 @@ fn Ranking.drop_unused_ids(edit self) {
   kept = @timeline.careers.size
   for key in @keys[kept..] { @ids.swap_remove(key) }
   @keys.truncate(kept)
+}
+
+fn Ranking.free_spare_room(edit self) {
+  @keys.shrink_to_fit()
+  @ids.shrink_to_fit()
+  @timeline.free_spare_room()
 }
 
 // A NaN is neither better nor worse than any score, so it has no place in the order.

@@ -295,3 +295,34 @@ test "keys that only came in batches that were taken back aren't kept" {
   chart.take_back(hour(1))
   expect chart.keys == ["ann"] and chart.ids.keys() == ["ann"] and chart.timeline.careers.size == 1
 }
+
+fn sizes(chart: Ranking<Int>) -> List<Int> {
+  timeline = chart.timeline
+  [chart.keys.size, chart.ids.size, timeline.batch_times.size, timeline.move_count()]
+}
+
+test "however often it's corrected, a ranking keeps as much as one that was recorded correctly" {
+  var wrong = Ranking<Int>.new(each(Ties.all)), right = copy wrong
+  for n in 0..100 {
+    wrong.record(hour(n), [:set(0, n), :set(1, n), :set(2, n)])
+    right.record(hour(n), [:set(0, n), :set(1, 5), :set(3, 7)])
+  }
+
+  changes: List<Change<Int>> = [:set(1, 5), :remove(2), :set(3, 6), :set(3, 7)]
+  for _ in 0..3 {
+    wrong.correct(changes.map(change => Correction { period: hours(0, 100), change }))
+    expect sizes(wrong) == sizes(right)
+  }
+}
+
+test "a correction frees the room of the changes that it removes" {
+  var chart = Ranking<Int>.new(:competition)
+  for n in 0..5000 { chart.record(hour(n), [:set(0, n)]) }
+  chart.correct([Correction { period: hours(1, 5000), change: :set(0, 0) }])
+
+  // Kept room would spare it from growing its lists again.
+  var right = Ranking<Int>.new(:competition)
+  for n in 0..5000 { right.record(hour(n), [:set(0, 0)]) }
+  expect bytes_for_each_batch(edit chart, n => :set(0, n))
+    >= bytes_for_each_batch(edit right, n => :set(0, n))
+}

@@ -74,6 +74,8 @@ internal fn Series.take_back(edit self, from: Moment) {
   @steps.truncate(@steps.partition_point(step => step.since < from))
 }
 
+internal fn Series.free_spare_room(edit self) { @steps.shrink_to_fit() }
+
 // Whether this has a step, keeps the moments of another series' steps, and adds none but `since`.
 pub spec fn Series.adds_step_to(self, earlier: Series<T>, since: Moment) -> Bool {
   @steps.size >= max(1, earlier.steps.size)

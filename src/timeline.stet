@@ -69,6 +69,8 @@ pub fn Timeline.new(order: Order, ties: Ties) -> Timeline<S> {
 // Returns the moment of the latest batch. Nothing earlier can be recorded.
 pub fn Timeline.latest(self) -> Moment? { @batch_times.last() }
 
+pub fn Timeline.move_count(self) -> Size { @moves.size }
+
 pub spec fn Timeline.order(self) -> Order { @versions.initial.order }
 
 pub fn Timeline.standings_at(self, time: Moment) -> read Standings<S> { @versions.at(time) }
@@ -181,6 +183,14 @@ pub fn Timeline.add_id(edit self) -> Id {
 pub fn Timeline.drop_unused_ids(edit self) {
   last_used = @careers.find_last_where(career => not career.steps.is_empty()) else -1
   @careers.truncate(last_used + 1)
+}
+
+// Frees the room that was taken up by moves which are gone. It copies those that remain.
+pub fn Timeline.free_spare_room(edit self) {
+  @versions.free_spare_room()
+  @moves.shrink_to_fit()
+  @careers.shrink_to_fit()
+  for edit career in @careers { career.free_spare_room() }
 }
 
 pub fn Timeline.advance_to(edit self, now: Moment) {

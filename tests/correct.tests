@@ -161,11 +161,12 @@ test "newcomers who tie go by the corrections that cover their first moment, as 
   var chart = Ranking<Text>.new(:first_to_score)
   chart.record(hour(9), [])
   chart.correct([
-    during(1, 2, :set("dee", 1)),  // This is overridden.
+    during(1, 2, :set("dee", 5)),  // This is overridden.
     during(0, 2, :set("cy", 5)),   // So is this, but only until hour 1.
     during(0, 1, :remove("cy")),
     during(1, 3, :set("bo", 5)),
     during(1, 2, :set("ann", 5)),
+    during(1, 2, :set("dee", 1)),
     during(1, 2, :set("dee", 5)),
     during(1, 2, :set("bo", 5)),  // This only repeats a score.
   ])
