@@ -1,12 +1,12 @@
 // Times a large ranking. Each batch nudges one score, which is the case that shares the least.
 import random
-import rankings { Change, Period, Ranking, Ties }
+import rankings { Change, Correction, Period, Ranking, Ties }
 
 const key_count = 100_000
 const batch_count = 1_000_000
 const lookup_count = 100_000
 
-fn timed(label: Str, work: fn() -> Int) {
+fn timed<E>(label: Str, work: fn() -> Int fails E) {
   start = Clock.monotonic()
   count = work()
   Console.print("{label}: {count} in {Clock.monotonic() - start}")
@@ -44,6 +44,16 @@ fn measure(ties: Ties, score_count: Int) {
   timed("stints of a middling key", () => ranking.history(middling, whole).size)
   timed("stays of the leader", () => ranking.stays(leader, whole).size)
   timed("keys ever in the top ten", () => ranking.ever_in_top(whole).size)
+  for count in [1000, 100_000] {
+    recent = Period { ..whole, from: Moment.from_seconds(batch_count - count) }
+    corrections =
+      List.filled_by(1000, key => Correction { period: recent, change: Change<Int>.set(key, key) })
+    timed("batches rewritten by 1,000 corrections", () => {
+      ranking.correct(corrections)
+      count
+    })
+  }
+
   timed("batches taken back one by one", () => {
     for n in 0..lookup_count { ranking.take_back(Moment.from_seconds(batch_count - n)) }
     lookup_count
@@ -69,9 +79,26 @@ fn measure_flickering_tie() {
   timed("keys ever in the top ten", () => load.ever_in_top(whole).size)
 }
 
+// Each period lies inside the one before it, so they all overlap.
+fn measure_nested_corrections() {
+  Console.print("\none key's corrections, which all cover the same moment")
+  var chart = Ranking<Int>.new(:competition)
+  chart.record(Moment.from_seconds(batch_count), [])
+  corrections = List.filled_by(batch_count / 2, n => Correction {
+    period: Period { from: Moment.from_seconds(n), until: Moment.from_seconds(batch_count - n) },
+    change: Change<Int>.set(0, n),
+  })
+
+  timed("corrections", () => {
+    chart.correct(corrections)
+    corrections.size
+  })
+}
+
 fn main() {
   measure(:competition, 1_000_000)
   measure(:dense, 1_000_000)
   measure(:dense, 10)
   measure_flickering_tie()
+  measure_nested_corrections()
 }

@@ -1,6 +1,6 @@
 #!/bin/sh
-# Checks that a question about a period skips the changes that are far from its rows, and that
-# taking back a batch leaves the other keys alone.
+# Checks that a question about a period skips the changes that are far from its rows, that
+# taking back a batch leaves the other keys alone, and that a correction leaves the earlier past.
 #
 # The answers are the same either way, so this counts calls with `stet build --profile`. The counts
 # don't depend on the machine. Only a project's own calls are counted, so it builds a copy.
@@ -14,7 +14,7 @@ cd "$scratch"
 mkdir count
 
 cat > count/main.stet <<'END'
-import rankings { Change, Order, Period, Ranking, Ties }
+import rankings { Change, Correction, Order, Period, Ranking, Ties }
 
 // What happens each hour to the keys 1 to 1,000, which start with their own numbers as scores. Its
 // `key` is the one to ask about.
@@ -48,6 +48,27 @@ fn mirrored(changes: [Change<Int>], order: Order) -> List<Change<Int>> {
   })
 }
 
+// Puts the keys 2 to 101 in the lead from hour 4,990 until hour 4,995.
+fn correct(edit chart: Ranking<Int>, order: Order) {
+  period = Period { from: hour(4990), until: hour(4995) }
+  changes = mirrored(List.filled_by(100, i => Change<Int>.set(i + 2, 2000)), order)
+  chart.correct(changes.map(change => Correction { period, change }))
+}
+
+// Does the same by taking back the last 11 batches, and recording them with 200 more changes.
+fn record_again(edit chart: Ranking<Int>, story: Story, order: Order) {
+  chart.take_back(hour(4990))
+  for n in 4990..=5000 {
+    var changes = changes_at(story, n)
+    for key in 2..=101 {
+      if n == 4990 { changes.push(:set(key, 2000)) }
+      if n == 4995 { changes.push(:set(key, key)) }
+    }
+
+    chart.record(hour(n), mirrored(changes, order))
+  }
+}
+
 fn tell(story: Story, call: Str, ties: Ties, order: Order) {
   var chart = Ranking<Int>.new(ties, order)
   chart.record(hour(0), mirrored(List.filled_by(1000, i => Change<Int>.set(i + 1, i + 1)), order))
@@ -60,6 +81,8 @@ fn tell(story: Story, call: Str, ties: Ties, order: Order) {
     "stays" => Console.print("{chart.stays(story.key, whole)}")
     "ever_in_top" => Console.print("{chart.ever_in_top(whole)}")
     "take_back" => chart.take_back(hour(5000))
+    "correct" => correct(edit chart, order)
+    "record_again" => record_again(edit chart, story, order)
     else => panic("no such call")
   }
 }
@@ -109,3 +132,18 @@ expect_little_work chasers_swap history stays ever_in_top
 expect_little_work one_upset history stays ever_in_top
 expect_little_work leader_climbs history
 expect_little_work asked_key_left history
+
+# Expects a correction to make at most so many times the calls that recording it again does.
+expect_like_recording() {
+  ours=$(added correct "$2")
+  theirs=$(added record_again "$2")
+  echo "last_sinks, correct: $ours calls of $2, and $theirs to record it again"
+
+  [ "$theirs" -ge 1 ] || { echo "Nothing was counted. Was a function renamed?"; exit 1; }
+  [ "$ours" -le $(($1 * theirs)) ] || { echo "That's too many."; exit 1; }
+}
+
+for call in nothing correct record_again; do count last_sinks "$call"; done
+expect_like_recording 1 '^timeline[.]Timeline[.]set_score$'
+expect_like_recording 2 '^series[.]'
+expect_like_recording 2 '.'

@@ -1,6 +1,7 @@
 // Examples of correcting the past.
 
-import rankings { Change, Correction, CorrectionRefusal, Period, Ranking, Stint, Tenure }
+import rankings { Change, Correction, CorrectionRefusal, Period, Ranking, Stint, Tenure, Ties }
+import sim
 
 fn hour(n: Int) -> Moment { Moment.epoch() + n * 1h }
 
@@ -203,4 +204,30 @@ test "a correction can cover all of time" {
   ])
   expect page(chart, first) == "1 ann 3" and page(chart, last - 1us) == "1 ann 3"
   expect page(chart, last) == "1 ann 2"
+}
+
+// test/lookups.sh counts the work that this takes.
+test "a hundred corrections near the end of a long past take effect together" {
+  var chart = Ranking<Int>.new(:competition)
+  chart.record(hour(0), List.filled_by(1000, i => Change<Int>.set(i + 1, i + 1)))
+  for n in 1..=5000 { chart.record(hour(n), [:set(1, -n)]) }
+
+  chart.correct(List.filled_by(100, i => Correction {
+    period: hours(4990, 4995),
+    change: Change<Int>.set(i + 2, 2000),
+  }))
+
+  expect chart.history(1000, hours(0, 5001))
+    == [stint(0, 4990, 1, 1000), stint(4990, 4995, 101, 1000), stint(4995, 5001, 1, 1000)]
+}
+
+test "correcting the latest batch copies neither a long past nor the other keys" {
+  var chart = Ranking<Int>.new(each(Ties.all))
+  chart.record(hour(0), List.filled_by(5000, key => Change<Int>.set(key, key)))
+  for n in 1..=5000 { chart.record(hour(n), [:set(0, -n)]) }
+
+  corrections: List<Correction<Int>> = [
+    Correction { period: hours(5000, 5001), change: :set(0, 1) },
+  ]
+  expect 0 < sim.bytes_allocated(() => chart.correct(corrections)) < 10_000
 }
