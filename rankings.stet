@@ -3,7 +3,7 @@
 
 pub module
 
-part src/corrections, src/proofs/rankings
+part src/corrections, src/proofs/corrections, src/proofs/rankings
 
 import ./src/history
 import ./src/overlaps { Layer }
@@ -160,7 +160,51 @@ pub fn Ranking.take_back(edit self, from: Moment) {
 // end. The corrections take effect together, and if several cover one key at one moment, the last
 // counts. This takes about as long as recording the changes from the earliest start onward.
 pub fn Ranking.correct(edit self, corrections: [Correction<K, S>]) fails CorrectionRefusal {
+  spec fault = corrections.find_where(correction => {
+    not (old self).has_reached(correction.period.from) or has_nan(correction.change)
+  })
+
+  claim fails == (fault is not none)
+  claim if fault is some(index) {
+    if (old self).has_reached(corrections[index].period.from) {
+      fails :not_a_number(index)
+    } else {
+      fails :too_late(index)
+    }
+  }
+
+  claim if fails { identical(self, old self) }
+  claim @latest() == (old self).latest()
+  claim if succeeds {
+    every key: K {
+      every time: Moment {
+        @score_at(key, time) == (old self).corrected_score(corrections, key, time)
+      }
+    }
+  }
+
+  claim if succeeds {
+    every time: Moment {
+      @has_batch_at(time)
+        == ((old self).has_batch_at(time) or (old self).has_edge_at(corrections, time))
+    }
+  }
+
+  claim every time: Moment {
+    if every correction in corrections {
+      correction.period.is_empty() or time < correction.period.from
+    } {
+      @agrees_at(old self, time)
+    }
+  }
+
+  claim every time: Moment { @has_rules_of(old self, time) }
+  claim terminates
+  claim never panics except ["deep recursion", sequence.joined]
+
   for index, correction in corrections {
+    invariant @accepts(corrections[..index])
+
     if @is_too_late(correction) { fail :too_late(index) }
     if has_nan(correction.change) { fail :not_a_number(index) }
   }
@@ -168,14 +212,22 @@ pub fn Ranking.correct(edit self, corrections: [Correction<K, S>]) fails Correct
   edges = @edges_of(corrections)
   start = edges.map(edge => edge.time).min() else return
 
-  rewrites = @rewrites_at(@moves_from(start) + edges, corrections)
+  marks = @moves_from(start) + edges
+  rewrites = @rewrites_at(marks, corrections)
   moments = in_order(@timeline.batch_times_from(start) + edges.map(edge => edge.time))
-  @take_back(start)
 
-  // The corrected past may be far smaller. A long past isn't copied to free the room of a short
-  // one.
-  if @timeline.move_count() <= rewrites.size + moments.size { @free_spare_room() }
-  @replay(moments, rewrites)
+  // Without this, the search is long.
+  proof rewrites_are_batches(self, corrections, marks, moments, rewrites)
+  @rewrite_from(start, moments, rewrites)
+
+  proof edges_become_batches(old self, self, corrections, edges, start, moments)
+  prove every key: K {
+    every time: Moment {
+      @score_at(key, time) == (old self).corrected_score(corrections, key, time)
+    }
+  } by {
+    rewrites_give_corrected_score(old self, corrections, start, marks, rewrites, key, time)
+  }
 }
 
 // Returns the moment of the latest batch, or none if there hasn't been one.
@@ -438,6 +490,9 @@ fn Ranking.drop_unused_ids(edit self) {
 }
 
 fn Ranking.free_spare_room(edit self) {
+  claim identical(@keys, old @keys) and identical(@timeline, old @timeline)
+  claim every key: K { @ids.get(key) == (old @ids).get(key) }
+
   @keys.shrink_to_fit()
   @ids.shrink_to_fit()
   @timeline.free_spare_room()
@@ -491,6 +546,47 @@ spec fn keys_after<K: Key + Owned + Copy, S: Owned + Copy + Ordered>(
   :set(key, score) = last else return keys
   is_repeat = score_after(rest, key, earlier.score_at(key, now)) == score
   if earlier.is_newcomer(key, now) and not is_repeat { keys + [key] } else { keys }
+}
+
+// A key's score at a moment, which the last correction that covers it decides if there is one.
+spec fn Ranking.corrected_score(self, corrections: [Correction<K, S>], key: K, time: Moment) -> S? {
+  last = corrections.find_last_where(
+    listed => listed.change.key() == key and @covers(listed.period, time)
+  )
+  if last is some(index) {
+    corrections[index].change.outcome(key, none)
+  } else {
+    @score_at(key, time)
+  }
+}
+
+// Whether there's a batch at this moment or later.
+spec fn Ranking.has_reached(self, time: Moment) -> Bool {
+  @latest() is some(latest) and time <= latest
+}
+
+// A period that ends after the latest batch has no end.
+spec fn Ranking.covers(self, period: Period, time: Moment) -> Bool {
+  period.from <= time and (time < period.until or not @has_reached(period.until))
+}
+
+// Whether a period that isn't empty starts or ends at this moment, and not after the latest batch.
+spec fn Ranking.has_edge_at(self, corrections: [Correction<K, S>], time: Moment) -> Bool {
+  @has_reached(time) and any correction in corrections {
+    period = correction.period
+    period.from < period.until and (time == period.from or time == period.until)
+  }
+}
+
+// Whether two rankings have the same order at a moment, with the same keys in it.
+spec fn Ranking.agrees_at(self, other: Ranking<K, S>, time: Moment) -> Bool {
+  identical(@timeline.standings_at(time), other.timeline.standings_at(time))
+    and every key: K { @entry_at(key, time) == other.entry_at(key, time) }
+}
+
+spec fn Ranking.has_rules_of(self, other: Ranking<K, S>, time: Moment) -> Bool {
+  theirs = other.timeline.standings_at(time)
+  @timeline.standings_at(time).has_rules(theirs.order, theirs.ties)
 }
 
 spec fn Ranking.has_batch_at(self, time: Moment) -> Bool { @timeline.batch_times.has(time) }

@@ -16,7 +16,7 @@ stet add "$package" local/rankings
 rm -f src/main.tests
 
 cat > src/main.stet <<'END'
-import local/rankings { Period, Ranking }
+import local/rankings { Correction, Period, Ranking }
 
 fn award<K: Key + Owned + Copy, S: Owned + Copy + Ordered>(
   edit chart: Ranking<K, S>,
@@ -34,6 +34,15 @@ fn undo<K: Key + Owned + Copy, S: Owned + Copy + Ordered>(edit chart: Ranking<K,
   claim never panics
 
   chart.take_back(from)
+}
+
+fn amend<K: Key + Owned + Copy, S: Owned + Copy + Ordered>(
+  edit chart: Ranking<K, S>,
+  correction: Correction<K, S>,
+) {
+  claim chart.latest() == (old chart).latest()
+
+  chart.correct([correction])
 }
 
 fn count_mentions<K: Key + Owned + Copy, S: Owned + Copy + Ordered>(
@@ -59,6 +68,7 @@ fn describe<K: Key + Owned + Copy, S: Owned + Copy + Ordered>(key: K, score: S) 
   award(edit chart, period.from, key, score)
   chart.record(period.from + 1m, [:remove(key)])
   undo(edit chart, period.from + 1m)
+  amend(edit chart, Correction { period, change: :set(key, score) })
   Console.print("{count_mentions(chart, key, period)}")
 }
 

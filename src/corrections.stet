@@ -25,8 +25,13 @@ fn Ranking.is_too_late(self, correction: Correction<K, S>) -> Bool {
 // Returns the start and the end of each period that isn't empty, apart from an end that's after the
 // latest batch.
 fn Ranking.edges_of(self, corrections: [Correction<K, S>]) -> List<Mark<K>> {
+  proved require @accepts(corrections)
+  claim @are_edges(result, corrections)
+
   var edges = List<Mark<K>>()
-  for correction in corrections {
+  for done, correction in corrections {
+    invariant @are_edges(edges, corrections[..done])
+
     period = correction.period
     if period.is_empty() { continue }
 
@@ -40,6 +45,9 @@ fn Ranking.edges_of(self, corrections: [Correction<K, S>]) -> List<Mark<K>> {
 }
 
 fn Ranking.moves_from(self, start: Moment) -> List<Mark<K>> {
+  claim every mark in result { start <= mark.time and @has_batch_at(mark.time) }
+  claim @has_moves(result, start)
+
   @timeline.movers_from(start).map(((time, id)) => Mark { time, key: @keys[id] })
 }
 
@@ -49,6 +57,9 @@ fn Ranking.rewrites_at(
   marks: [Mark<K>],
   corrections: [Correction<K, S>],
 ) -> List<Rewrite<K, S>> {
+  proved require @accepts(corrections) and every mark in marks { @has_reached(mark.time) }
+  claim @are_rewrites_at(result, marks, corrections) and are_oldest_first(result)
+
   patches = patches_of(corrections)
   marks.map(mark => @rewrite_at(mark, corrections, patches)).sorted_by(rewrite => rewrite.time)
 }
@@ -59,6 +70,10 @@ fn Ranking.rewrite_at(
   corrections: [Correction<K, S>],
   patches: Map<K, Patch>,
 ) -> Rewrite<K, S> {
+  proved require @accepts(corrections) and @has_reached(mark.time)
+  proved require are_patches_of(patches, corrections)
+  claim result.mark() == mark and @is_corrected(result, corrections)
+
   patch = patches.get(mark.key)
   change = if patch is some(found) and found.counted.at(mark.time) is some(index) {
     corrections[index].change
@@ -82,20 +97,34 @@ fn Ranking.id_by(self, key: K, time: Moment) -> Id? {
 fn patches_of<K: Key + Owned + Copy, S: Owned + Copy + Ordered>(
   corrections: [Correction<K, S>],
 ) -> Map<K, Patch> {
-  var layers_by_key = Map<K, List<Layer>>()
-  for index, correction in corrections {
-    layer = Layer { index, period: correction.period }
-    layers_by_key.get_or_insert(correction.change.key(), []).push(layer)
-  }
+  claim are_patches_of(result, corrections)
 
   var patches = Map<K, Patch>()
-  for key, layers in layers_by_key {
+  for key, layers in layers_by_key(corrections) {
+    invariant every done, patch in patches { is_patch_of(patch, corrections, done) }
+
     counted = overlaps.uppermost(layers)
     debut = debut_of(corrections, layers, counted)
     patches[key] = Patch { counted, debut }
   }
 
   patches
+}
+
+fn layers_by_key<K: Key + Owned + Copy, S: Owned + Copy + Ordered>(
+  corrections: [Correction<K, S>],
+) -> Map<K, List<Layer>> {
+  claim are_layers_of(result, corrections)
+
+  var found = Map<K, List<Layer>>()
+  for index, correction in corrections {
+    invariant are_layers_of(found, corrections[..index])
+
+    layer = Layer { index, period: correction.period }
+    found.get_or_insert(correction.change.key(), []).push(layer)
+  }
+
+  found
 }
 
 // Finds the correction that first gives a key a score. As in a batch, one that's overridden doesn't
@@ -105,6 +134,10 @@ fn debut_of<K: Key + Owned + Copy, S: Owned + Copy + Ordered>(
   layers: [Layer],
   counted: Series<Size?>,
 ) -> Size? {
+  proved require every layer in layers { layer.index < corrections.size }
+  proved require every time: Moment { overlaps.is_uppermost(counted.at(time), layers, time) }
+  claim never panics
+
   first = try counted.first_step_where(value => {
     value is some(index) and corrections[index].change is :set(_, _)
   })
@@ -120,27 +153,102 @@ fn debut_of<K: Key + Owned + Copy, S: Owned + Copy + Ordered>(
 }
 
 fn in_order(take moments: List<Moment>) -> List<Moment> {
+  claim are_ascending(result) and every time: Moment { result.has(time) == (old moments).has(time) }
+
   moments.sort()
   moments.dedup()
   moments
 }
 
+// Replaces the batches from a moment on.
+fn Ranking.rewrite_from(edit self, start: Moment, moments: [Moment], rewrites: [Rewrite<K, S>]) {
+  proved require are_batches(moments, rewrites) and every now in moments { start <= now }
+  claim every time: Moment {
+    @has_batch_at(time) == (moments.has(time) or (time < start and (old self).has_batch_at(time)))
+  }
+
+  claim every key: K {
+    every time: Moment {
+      @score_at(key, time)
+        == rewritten(rewrites, key, time, (old self).score_left(start, key, time))
+    }
+  }
+
+  claim every time: Moment {
+    @has_rules_of(old self, time) and (start <= time or @agrees_at(old self, time))
+  }
+
+  @take_back(start)
+  proof continuing_agrees(old self, self, start)
+  prove every key: K {
+    every time: Moment {
+      @score_at(key, time) == (old self).score_left(start, key, time)
+    }
+  } by {
+    cut_leaves_score(old self, self, start, key, time)
+  }
+
+  // The corrected past may be far smaller. A long past isn't copied to free the room of a short
+  // one.
+  if @timeline.move_count() <= rewrites.size + moments.size { @free_spare_room() }
+  @replay(moments, rewrites)
+}
+
 // Records a batch at each moment, even if nothing changes there.
 fn Ranking.replay(edit self, moments: [Moment], rewrites: [Rewrite<K, S>]) {
+  proved require are_batches(moments, rewrites)
+  proved require every now in moments { timeline.is_open(@latest(), now) }
+  claim @is_replay(old self, moments, rewrites)
+  claim never panics except ["deep recursion", sequence.joined]
+
   var next = 0
-  for now in moments {
+  for done, now in moments {
+    invariant 0 <= next <= rewrites.size
+    invariant every i, rewrite in rewrites {
+      (i < next) == (done > 0 and rewrite.time <= moments[done - 1])
+    }
+
+    invariant every i in done..moments.size { timeline.is_open(@latest(), moments[i]) }
+    invariant @is_replay(old self, moments[..done], rewrites[..next])
+
     end = rewrites.partition_point(rewrite => rewrite.time <= now)
-    @record(now, @in_turn(rewrites[next..end], now)) catch _ {
-      panic("the moments are in order, and no score is a NaN")
+    prove every i, rewrite in rewrites { (i < end) == (rewrite.time <= now) }
+    prove next <= end and every rewrite in rewrites[next..end] { rewrite.time == now }
+    changes = @in_turn(rewrites[next..end], now)
+    prove not changes.any(has_nan)
+    spec before = self
+    @record(now, changes) catch _ { panic("the moments are in order, and no score is a NaN") }
+
+    proof continuing_agrees(self, before, now)
+    prove every key: K {
+      every time: Moment {
+        @score_at(key, time)
+          == rewritten(rewrites[..end], key, time, (old self).score_at(key, time))
+      }
+    } by {
+      batch_continues_rewrites(
+        rewrites[..end],
+        next,
+        changes,
+        now,
+        key,
+        time,
+        (old self).score_at(key, time),
+        before.score_at(key, time),
+      )
     }
 
     next = end
   }
+
+  prove next == rewrites.size and identical(rewrites[..next], rewrites)
 }
 
 // Puts a batch's newcomers last, by their turns. The other changes stay in the order in which they
 // were recorded, since that decides which rows their moves disturb.
 fn Ranking.in_turn(self, batch: [Rewrite<K, S>], now: Moment) -> List<Change<K, S>> {
+  claim are_changes_of(result, batch)
+
   batch
     .sorted_by(rewrite => if @has_arrived_before(rewrite.change.key(), now) {
       -1

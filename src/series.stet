@@ -74,7 +74,20 @@ internal fn Series.take_back(edit self, from: Moment) {
   @steps.truncate(@steps.partition_point(step => step.since < from))
 }
 
-internal fn Series.free_spare_room(edit self) { @steps.shrink_to_fit() }
+internal fn Series.free_spare_room(edit self) {
+  claim identical(self, old self)
+
+  @steps.shrink_to_fit()
+}
+
+// The moment of the step that's in force, or none if there hasn't been one yet.
+pub spec fn Series.last_step_by(self, time: Moment) -> Moment? {
+  claim if result is some(since) {
+    since <= time and any step in @steps { step.since == since }
+  }
+
+  @steps.get(@steps_by(time) - 1)?.since
+}
 
 // Whether this has a step, keeps the moments of another series' steps, and adds none but `since`.
 pub spec fn Series.adds_step_to(self, earlier: Series<T>, since: Moment) -> Bool {

@@ -129,12 +129,24 @@ internal fn Timeline.moves_between(self, earlier: Moment, later: Moment) -> [Mov
 
 // Returns the moment and the id of each move that was made at a moment or later, oldest first.
 pub fn Timeline.movers_from(self, from: Moment) -> List<(Moment, Id)> {
+  claim every (time, id) in result {
+    id < @careers.size and from <= time and @batch_times.has(time)
+  }
+
+  claim every id, career in @careers {
+    every step in career.steps { step.since < from or result.has((step.since, id)) }
+  }
+
   @moves[@moves.partition_point(move => move.time < from)..].map(
     move => (move.time, move.id() else panic("a move adds or removes an entry"))
   )
 }
 
 pub fn Timeline.batch_times_from(self, from: Moment) -> [Moment] {
+  claim every time: Moment {
+    result.has(time) == (from <= time and @batch_times.has(time))
+  }
+
   @batch_times[@batch_times.partition_point(time => time < from)..]
 }
 
@@ -187,6 +199,8 @@ pub fn Timeline.drop_unused_ids(edit self) {
 
 // Frees the room that was taken up by moves which are gone. It copies those that remain.
 pub fn Timeline.free_spare_room(edit self) {
+  claim identical(self, old self)
+
   @versions.free_spare_room()
   @moves.shrink_to_fit()
   @careers.shrink_to_fit()

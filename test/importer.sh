@@ -15,12 +15,13 @@ stet add "$package" local/rankings
 rm -f src/main.tests
 
 cat > src/main.stet <<'END'
-import local/rankings { Period, Ranking }
+import local/rankings { Change, Correction, Period, Ranking, Refusal }
 
 fn describe<S: Owned + Copy + Ordered>(low: S, high: S) {
   period = Period { from: Moment.epoch(), until: Moment.epoch() + 1h }
   var chart = Ranking<Text, S>.new(:dense)
-  chart.record(period.from, [:set("ann", low), :set("bo", high)])
+  chart.record(period.from, [:set("ann", low), :set("bo", low)])
+  chart.correct([Correction { period, change: Change<Text, S>.set("bo", high) }])
   chart.record(period.from + 1m, [:remove("bo")])
   chart.take_back(period.from + 1m)
 
@@ -30,6 +31,14 @@ fn describe<S: Owned + Copy + Ordered>(low: S, high: S) {
     + chart.always_in_top(period, top: 1)
   has_stayed = chart.longest_stay("bo", period) == period
   Console.print("{rank} {leaders.join(" ")} {chart.history("ann", period).size} {has_stayed}")
+}
+
+// A new case of Refusal would stop a program like this one from compiling.
+pub fn is_late(refusal: Refusal) -> Bool {
+  match refusal {
+    :earlier_than(_) => true
+    :not_a_number(_) => false
+  }
 }
 
 fn main() {
