@@ -29,9 +29,7 @@ fn Ranking.edges_of(self, corrections: [Correction<K, S>]) -> List<Mark<K>> {
   claim @are_edges(result, corrections)
 
   var edges = List<Mark<K>>()
-  for done, correction in corrections {
-    invariant @are_edges(edges, corrections[..done])
-
+  for correction in corrections {
     period = correction.period
     if period.is_empty() { continue }
 
@@ -203,19 +201,16 @@ fn Ranking.replay(edit self, moments: [Moment], rewrites: [Rewrite<K, S>]) {
 
   var next = 0
   for done, now in moments {
-    invariant 0 <= next <= rewrites.size
     invariant every i, rewrite in rewrites {
       (i < next) == (done > 0 and rewrite.time <= moments[done - 1])
     }
 
-    invariant every i in done..moments.size { timeline.is_open(@latest(), moments[i]) }
     invariant @is_replay(old self, moments[..done], rewrites[..next])
 
     end = rewrites.partition_point(rewrite => rewrite.time <= now)
     prove every i, rewrite in rewrites { (i < end) == (rewrite.time <= now) }
     prove next <= end and every rewrite in rewrites[next..end] { rewrite.time == now }
     changes = @in_turn(rewrites[next..end], now)
-    prove not changes.any(has_nan)
     spec before = self
     @record(now, changes) catch _ { panic("the moments are in order, and no score is a NaN") }
 

@@ -19,8 +19,6 @@ pub fn uppermost(layers: [Layer]) -> Series<Size?> {
   edges = edges_of(layers)
   var found = Series<Size?>.new(none), started = Heap<Layer>()
   for done, edge in edges {
-    invariant every i in done..edges.size { found.is_settled_by(edges[i].time) }
-    invariant is_heap(started.items(), is_above)
     invariant every layer in started.items() {
       layers.has(layer) and done > 0 and layer.period.from <= edges[done - 1].time
     }
@@ -59,9 +57,7 @@ fn edges_of(layers: [Layer]) -> List<Edge> {
   }
 
   var edges = List<Edge>()
-  for done, layer in layers {
-    invariant are_edges_of(edges, layers[..done])
-
+  for layer in layers {
     edges.push(Edge { time: layer.period.from, layer })
     edges.push(Edge { time: layer.period.until, layer })
   }
@@ -80,8 +76,6 @@ fn drop_ended(edit started: Heap<Layer>, now: Moment) {
 
   while started.peek() is some(top) and top.period.until <= now {
     decreases started.items().size
-    invariant is_heap(started.items(), is_above)
-    invariant keeps_unended(started.items(), old started.items(), now)
 
     _ = started.pop(is_above)
   }

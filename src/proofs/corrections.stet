@@ -307,6 +307,8 @@ proof fn rewrites_give_corrected_score<K: Key + Owned + Copy, S: Owned + Copy + 
     }
   } else {
     prove every mark in marks { mark.key != key or time < mark.time }
+
+    // The key hasn't moved since the start, so it has the score that taking back left it.
     score_holds_since_last_move(ranking, key, min(time, start - 1us), time)
     prove every listed in corrections {
       listed.change.key() != key or not ranking.covers(listed.period, time)
