@@ -1,7 +1,7 @@
 # Notes
 
 ## Open questions
-None.
+- Should time that's in two listed periods, such as a sale evening that starts before the shop closes, count twice? The ticket doesn't say. It counts once, since rule 5 credits a key with exactly the time that it spent in the top. So the totals can be less than those from asking about each period and adding up.
 
 ## Rules that must always hold
 1. Every past rank and page is what I'd get by sorting the scores in force at that moment, under the tie rule that I chose.
@@ -16,6 +16,8 @@ None.
 10. After a correction, every answer is what I'd have got by recording the corrected scores in the first place, now and after I record, take back or correct more.
 11. A correction changes no other key's score, none of its own key's scores outside its period (which may have no end), and no answer about a moment before it starts.
 12. A list of corrections takes effect whole or not at all, and nobody gains or loses a place, a stay or a tie by a state that existed only partway through it.
+13. Who was in the top outside the periods that I list earns nobody any time, and costs nobody any.
+14. A list of one period gives the same answers as the calls for one period do.
 
 ## Other rules
 - A batch that's dated before the latest one is refused, so sort a backlog before recording it, or give it to `correct`.
@@ -31,7 +33,9 @@ None.
 - The ranking is empty before the first batch, and the latest state lasts forever. So a period that reaches into the future credits today's holders with that time.
 - Leaving the ranking ends a stay. Of two equally long stays, the earlier is the longest.
 - Keys with equal time in the top are listed in the order that they first appeared in the ranking.
-- Nobody is in the top during an empty period.
+- Nobody is in the top during an empty period, or during a list that has no other periods.
+- Listed periods may come in any order, and may overlap or repeat. Each moment that they cover counts once, toward a key's time and toward the whole. Listed time before the first batch counts toward the whole too.
+- A question about a list of periods takes no longer than asking about each separately, however much happened between them.
 - A correction gives its key a score, or makes it absent, throughout its period. At the period's end, the key goes back to what it had at that moment before the call. A period that ends after `latest()` has no end, and an empty one does nothing.
 - Where several corrections in a call cover one key at one moment, the last listed counts. A later call works on the corrected past.
 - A list of corrections is refused if any has a NaN or starts after `latest()`, even an empty or overridden one. The refusal names the first such correction. If that one has both faults, it's called too late, as a batch would be.
