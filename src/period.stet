@@ -5,6 +5,20 @@ pub fn Period.length(self) -> Duration { @until - @from }
 
 pub fn Period.is_empty(self) -> Bool { @from == @until }
 
+// Returns parts of the periods that cover each of their moments once, oldest first.
+//
+// Parts that touch aren't joined, so a question about them never has to read a batch that asking
+// about each period would have skipped.
+pub fn without_overlaps(periods: [Period]) -> List<Period> {
+  var parts = List<Period>()
+  for period in periods.sorted_by(listed => listed.from) {
+    from = max(period.from, parts.last()?.until else period.from)
+    if from < period.until { parts.push(Period { ..period, from }) }
+  }
+
+  parts
+}
+
 pub spec fn Period.has(self, time: Moment) -> Bool { @from <= time < @until }
 
 // Whether the periods are in order, with gaps between them, and none is empty.
