@@ -7,7 +7,7 @@ part src/corrections, src/proofs/corrections, src/proofs/rankings
 
 import ./src/history
 import ./src/overlaps { Layer }
-import ./src/period as periods
+import ./src/period as periods { without_overlaps }
 import ./src/rules
 import ./src/sequence
 import ./src/series { Series }
@@ -30,7 +30,7 @@ pub data Correction<K, S = Int> { period: Period, change: Change<K, S> }
 // A line of the ranking at some moment.
 pub data Row<K, S = Int> { rank: Int, key: K, score: S }
 
-// The total time that a key spent in the top during a period.
+// The total time that a key spent in the top during a period, or a list of them.
 pub data Tenure<K> { key: K, time: Duration }
 
 // Why a batch was refused.
@@ -370,7 +370,7 @@ pub fn Ranking.ever_in_top(self, period: Period, top: Rank = 10) -> List<Tenure<
   claim @are_tenures(result, period, top)
 
   proof time_counts_every_moment(self, period, top)
-  tenure.totals(@timeline, period, top).map(((id, time)) => Tenure { key: @keys[id], time })
+  @tenures([period], top)
 }
 
 // Returns those that were there for more than half of the period, in one stay or in several.
@@ -402,6 +402,30 @@ pub fn Ranking.always_in_top(self, period: Period, top: Rank = 10) -> List<K> {
 
   proof time_counts_every_moment(self, period, top)
   @ever_in_top(period, top).filter(held => held.time == period.length()).map(held => held.key)
+}
+
+// Returns every key that was at rank `top` or better during any of the periods, with the most time
+// there first. The periods may be in any order, and a moment that's in several counts once.
+pub fn Ranking.ever_in_top_during(self, periods: [Period], top: Rank = 10) -> List<Tenure<K>> {
+  @tenures(without_overlaps(periods), top)
+}
+
+// Returns those that were there for more than half of the time that the periods cover.
+pub fn Ranking.mostly_in_top_during(self, periods: [Period], top: Rank = 10) -> List<Tenure<K>> {
+  parts = without_overlaps(periods)
+  whole = parts.sum(period => period.length())
+  @tenures(parts, top).filter(held => held.time > whole - held.time)
+}
+
+// Returns those that were there for all of that time.
+pub fn Ranking.always_in_top_during(self, periods: [Period], top: Rank = 10) -> List<K> {
+  parts = without_overlaps(periods)
+  whole = parts.sum(period => period.length())
+  @tenures(parts, top).filter(held => held.time == whole).map(held => held.key)
+}
+
+fn Ranking.tenures(self, parts: [Period], top: Rank) -> List<Tenure<K>> {
+  tenure.totals(@timeline, parts, top).map(((id, time)) => Tenure { key: @keys[id], time })
 }
 
 fn Ranking.apply(edit self, now: Moment, change: Change<K, S>) {

@@ -5,6 +5,11 @@ pub fn Period.length(self) -> Duration { @until - @from }
 
 pub fn Period.is_empty(self) -> Bool { @from == @until }
 
+// Whether the periods are in order, and don't overlap.
+pub fn are_successive(periods: [Period]) -> Bool {
+  every i in 1..periods.size { periods[i - 1].until <= periods[i].from }
+}
+
 // Returns parts of the periods that cover each of their moments once, oldest first.
 //
 // Parts that touch aren't joined, so a question about them never has to read a batch that asking

@@ -1,9 +1,9 @@
-// Works out who was in the top during a period, and for how long.
+// Works out who was in the top during some periods, and for how long.
 
 part proofs/tenure
 
 import ./meter { Meter }
-import ./period { Period, are_apart, covers }
+import ./period { Period, are_apart, are_successive, covers }
 import ./prefix_sums { longest_micros }
 import ./rules { Rank }
 import ./standings {
@@ -57,16 +57,16 @@ fn add_stay(edit found: List<Period>, next: Period) {
 // Returns the total time in the top of each key that was ever there, longest first.
 pub fn totals<S: Owned + Copy + Ordered>(
   timeline: Timeline<S>,
-  period: Period,
+  periods: [Period],
   top: Rank,
 ) -> List<(Id, Duration)> {
+  require are_successive(periods)
   claim every (id, time) in result {
-    id < timeline.careers.size
-      and 0 < time.micros() == timeline.micros_in_top(id, period.from, period.until, top)
+    id < timeline.careers.size and 0 < time.micros() == total_micros(timeline, id, periods, top)
   }
 
   claim every id: Id {
-    if timeline.micros_in_top(id, period.from, period.until, top) > 0 {
+    if total_micros(timeline, id, periods, top) > 0 {
       any (listed, _) in result { listed == id }
     }
   }
@@ -77,7 +77,12 @@ pub fn totals<S: Owned + Copy + Ordered>(
     }
   }
 
-  var times = add_up(timeline, cutoff_spans(timeline, period, top))
+  // Each period gets a meter of its own, since one for them all would read the moves in between.
+  var times = Map<Id, Duration>()
+  for period in periods {
+    add_up(edit times, timeline, cutoff_spans(timeline, period, top))
+  }
+
   times.retain((_, time) => time > 0s)
   times.map((id, time) => (id, time)).sorted_by(((id, time)) => (-time, id))
 }
@@ -132,17 +137,22 @@ fn cutoff_spans<S: Owned + Copy + Ordered>(
   spans
 }
 
-// Adds up the spans in which each key was no lower than the cutoff.
+// Credits each key with the spans in which it was no lower than the cutoff.
 //
 // A tie can take any number of keys in and out of the top at each batch, so this doesn't follow
 // their stays. It reads a meter when an entry is added and again when it's removed, and credits its
 // key with the difference.
-fn add_up<S: Owned + Copy + Ordered>(timeline: Timeline<S>, spans: [Span<S>]) -> Map<Id, Duration> {
+fn add_up<S: Owned + Copy + Ordered>(
+  edit times: Map<Id, Duration>,
+  timeline: Timeline<S>,
+  spans: [Span<S>],
+) {
   proved require are_in_order(spans)
-  claim every id: Id { credited(result, id) == micros_admitted(spans, timeline, id) }
+  claim every id: Id {
+    credited(times, id) == credited(old times, id) + micros_admitted(spans, timeline, id)
+  }
 
-  var times = Map<Id, Duration>()
-  start = spans.first()?.period.from else return times
+  start = spans.first()?.period.from else return
   var meter = Meter.new(timeline.standings_at(start).order, spans.map(span => span.cutoff))
   var now = start
   for done, span in spans {
@@ -156,8 +166,8 @@ fn add_up<S: Owned + Copy + Ordered>(timeline: Timeline<S>, spans: [Span<S>]) ->
     // A key's time so far is what it has been credited with, and the reading of its present entry.
     invariant every id: Id {
       credited(times, id) + meter.micros(timeline.held(id, now))
-        == micros_admitted(spans[..done], timeline, id)
-        <= meter.elapsed_micros()
+        == credited(old times, id) + micros_admitted(spans[..done], timeline, id)
+        <= credited(old times, id) + meter.elapsed_micros()
     }
 
     credit_moves(edit times, meter, timeline, now, span.period.from)
@@ -166,7 +176,6 @@ fn add_up<S: Owned + Copy + Ordered>(timeline: Timeline<S>, spans: [Span<S>]) ->
   }
 
   credit_remaining(edit times, meter, timeline, now)
-  times
 }
 
 // Credits the entries that were removed between two moments, and debits those that were added.

@@ -36,6 +36,16 @@ spec fn micros_admitted<S: Owned + Copy + Ordered>(
   spans.sum(span => if span.admits(timeline, id) { span.period.length().micros() } else { 0 })
 }
 
+// Adds up a key's time in the top during each of the periods.
+pub spec fn total_micros<S: Owned + Copy + Ordered>(
+  timeline: Timeline<S>,
+  id: Id,
+  periods: [Period],
+  top: Int,
+) -> Int {
+  periods.sum(period => timeline.micros_in_top(id, period.from, period.until, top))
+}
+
 spec fn credited(times: Map<Id, Duration>, id: Id) -> Int { (times.get(id) else 0s).micros() }
 
 // A key that neither joins nor leaves the top after `middle` gets all of that time, or none of it.

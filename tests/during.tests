@@ -1,0 +1,147 @@
+// Examples of asking about a list of periods.
+
+import rankings { Change, Correction, Period, Ranking, Tenure, Ties }
+import sim
+import tasks
+
+fn hour(n: Int) -> Moment { Moment.epoch() + n * 1h }
+
+fn hours(from: Int, until: Int) -> Period { Period { from: hour(from), until: hour(until) } }
+
+fn held(key: Str, time: Duration) -> Tenure<Text> { Tenure { key, time } }
+
+fn shop() -> Ranking<Text> {
+  var load = Ranking<Text>.new(:competition)
+  load.record(hour(0), [:set("backup", 90), :set("web", 10)])
+  load.record(hour(9), [:set("backup", 5), :set("web", 80)])
+  load.record(hour(17), [:set("backup", 90), :set("web", 10)])
+  load.record(hour(33), [:set("backup", 5), :set("web", 80)])
+  load.record(hour(39), [:set("db", 85)])
+  load.record(hour(41), [:set("backup", 90), :set("web", 10), :set("db", 1)])
+  load
+}
+
+test "only the opening hours count" {
+  load = shop()
+  expect load.mostly_in_top(hours(0, 48), top: 1) == [held("backup", 32h)]
+
+  open = [hours(9, 17), hours(33, 41)]
+  expect load.ever_in_top_during(periods: open, top: 1) == [held("web", 14h), held("db", 2h)]
+  expect load.mostly_in_top_during(periods: open, top: 1) == [held("web", 14h)]
+  expect load.always_in_top_during(periods: open, top: 1).is_empty()
+
+  expect load.ever_in_top_during(open, top: 2)
+    == [held("web", 16h), held("backup", 14h), held("db", 2h)]
+  expect load.mostly_in_top_during(open, top: 2) == [held("web", 16h), held("backup", 14h)]
+  expect load.always_in_top_during(open, top: 2) == ["web"]
+}
+
+test "the answers follow a correction, and batches that are taken back" {
+  var load = shop()
+  open = [hours(9, 17), hours(33, 41)]
+  load.correct([Correction { period: hours(10, 17), change: Change<Text>.set("db", 99) }])
+  expect load.ever_in_top_during(open, top: 1) == [held("db", 9h), held("web", 7h)]
+  expect load.mostly_in_top_during(open, top: 1) == [held("db", 9h)]
+
+  load.take_back(hour(33))
+  expect load.ever_in_top_during(open, top: 1)
+    == [held("backup", 8h), held("db", 7h), held("web", 1h)]
+  expect load.mostly_in_top_during(open, top: 1).is_empty()
+}
+
+fn overtaken_at_two() -> Ranking<Text> {
+  var chart = Ranking<Text>.new(:competition)
+  chart.record(hour(0), [:set("ann", 1), :set("bo", 2)])
+  chart.record(hour(2), [:set("ann", 3)])
+  chart
+}
+
+test "the periods may be in any order, and just half of their time isn't most of it" {
+  chart = overtaken_at_two()
+  even = each([hours(0, 2), hours(4, 6)], [hours(4, 6), hours(0, 2)])
+  expect chart.ever_in_top_during(even, top: 1) == [held("ann", 2h), held("bo", 2h)]
+  expect chart.mostly_in_top_during(even, top: 1).is_empty()
+
+  uneven = [hours(4, 7), hours(0, 2)]
+  expect chart.ever_in_top_during(uneven, top: 1) == [held("ann", 3h), held("bo", 2h)]
+  expect chart.mostly_in_top_during(uneven, top: 1) == [held("ann", 3h)]
+}
+
+test "time that's listed more than once counts once" {
+  chart = overtaken_at_two()
+  listed = [hours(0, 2), hours(1, 5), hours(0, 2), hours(0, 1), hours(3, 4)]
+  expect chart.ever_in_top_during(listed, top: 1) == [held("ann", 3h), held("bo", 2h)]
+  expect chart.mostly_in_top_during(listed, top: 1) == [held("ann", 3h)]
+  expect chart.always_in_top_during(listed, top: 2) == ["ann", "bo"]
+}
+
+test "an absence between the periods costs nothing" {
+  var chart = Ranking<Text>.new(:competition)
+  chart.record(hour(0), [:set("ann", 5), :set("bo", 3)])
+  chart.record(hour(2), [:remove("ann")])
+  chart.record(hour(4), [:set("ann", 5)])
+
+  around = [hours(0, 2), hours(4, 6)]
+  expect chart.ever_in_top_during(around, top: 1) == [held("ann", 4h)]
+  expect chart.always_in_top_during(around, top: 1) == ["ann"]
+
+  into = [hours(0, 2), hours(2, 3), hours(4, 6)]
+  expect chart.ever_in_top_during(into, top: 1) == [held("ann", 4h), held("bo", 1h)]
+  expect chart.always_in_top_during(into, top: 1).is_empty()
+}
+
+test "an empty period adds nothing, but time before the first batch counts toward the whole" {
+  var chart = Ranking<Text>.new(:competition)
+  chart.record(hour(2), [:set("ann", 5)])
+
+  no_time = List.filled(each(0, 1), hours(3, 3))
+  expect chart.ever_in_top_during(no_time, top: 1).is_empty()
+  expect chart.mostly_in_top_during(no_time, top: 1).is_empty()
+  expect chart.always_in_top_during(no_time, top: 1).is_empty()
+  expect chart.always_in_top_during([hours(3, 3), hours(5, 6)], top: 1) == ["ann"]
+
+  early = [hours(0, 2), hours(5, 7)]
+  expect chart.ever_in_top_during(early, top: 1) == [held("ann", 2h)]
+  expect chart.mostly_in_top_during(early, top: 1).is_empty()
+  expect chart.always_in_top_during(early, top: 1).is_empty()
+}
+
+test "the tie rule decides who is in the top during each period" {
+  ties = each(Ties.all)
+  var chart = Ranking<Text>.new(ties)
+  chart.record(hour(0), [:set("ann", 9), :set("bo", 7), :set("cy", 7), :set("dee", 5)])
+  chart.record(hour(3), [:set("cy", 8)])
+
+  expected: List<Tenure<Text>> = match ties {
+    :competition | :dense => [held("ann", 3h), held("cy", 3h), held("bo", 1h)]
+    :modified_competition => [held("ann", 3h), held("cy", 2h)]
+    :first_to_score => [held("ann", 3h), held("cy", 2h), held("bo", 1h)]
+  }
+
+  listed = [hours(1, 2), hours(4, 6)]
+  expect chart.ever_in_top_during(listed, top: 2) == expected
+  expect chart.always_in_top_during(listed) == ["ann", "bo", "cy", "dee"]
+}
+
+test "the periods can cover all of time, more than once" {
+  first = Moment.checked_from_micros(-(1 << 59)) else panic("that's the earliest Moment")
+  last = Moment.checked_from_micros(1 << 59) else panic("that's the latest Moment")
+  var chart = Ranking<Text>.new(:competition)
+  chart.record(first, [:set("ann", 2), :set("bo", 1)])
+  chart.record(hour(0) - 1us, [:set("bo", 3)])
+
+  all_time = Period { from: first, until: last }
+  listed = [all_time, Period { from: first, until: hour(1) }, all_time]
+  expect chart.mostly_in_top_during(listed, top: 1) == [held("bo", last - hour(0) + 1us)]
+  expect chart.always_in_top_during(listed, top: 1).is_empty()
+  expect chart.always_in_top_during(listed, top: 2) == ["ann", "bo"]
+}
+
+test "a top below 1 panics, even if no period is listed" {
+  load = shop()
+  top = each(0, -1)
+  sim.allow_panics(3)
+  expect tasks.isolated(() => load.ever_in_top_during([], top)) fails tasks.StopReport { .. }
+  expect tasks.isolated(() => load.mostly_in_top_during([], top)) fails tasks.StopReport { .. }
+  expect tasks.isolated(() => load.always_in_top_during([], top)) fails tasks.StopReport { .. }
+}
