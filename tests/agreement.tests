@@ -243,8 +243,8 @@ fn moments_to_ask<K: Key + Owned + Copy, S: Owned + Copy + Ordered>(
   moments
 }
 
-// Asks about each moment, and the periods that begin there and end `lengths` moments later. No
-// batch may be between two of the moments.
+// Asks about each moment, and the periods that begin there and end `lengths` moments later, and
+// some lists of periods. No batch may be between two of the moments.
 fn expect_same_answers<K: Key + Owned + Copy, S: Owned + Copy + Ordered>(
   ranking: Ranking<K, S>,
   model: Model<K, S>,
@@ -269,6 +269,20 @@ fn expect_same_answers<K: Key + Owned + Copy, S: Owned + Copy + Ordered>(
       expect_same_period(ranking, Replay { period, parts: covered }, keys, tops)
     }
   }
+
+  whole = Replay { period: Period { from: moments[0], until: moments[parts.size] }, parts }
+  var rng = random.new(model.batches.sum(batch => 1 + 7 * batch.changes.size))
+  for count in [0, 1, 2, 3, 6] {
+    periods = List.filled_by(count, _ => random_period(edit rng, moments))
+    expect_same_periods(ranking, whole, periods, keys, tops)
+  }
+}
+
+// Short periods are the likeliest, so that a list often has gaps as well as overlaps.
+fn random_period(edit rng: random.Rng, moments: [Moment]) -> Period {
+  start = rng.below(moments.size)
+  longest = 1 + rng.below(moments.size - start)
+  Period { from: moments[start], until: moments[start + rng.below(longest)] }
 }
 
 fn expect_same_moment<K: Key + Owned + Copy, S: Owned + Copy + Ordered>(
@@ -309,9 +323,31 @@ fn expect_same_period<K: Key + Owned + Copy, S: Owned + Copy + Ordered>(
     expect ranking.mostly_in_top(period, top) == tenures.filter(held => held.time * 2 > length)
     expect ranking.always_in_top(period, top)
       == tenures.filter(held => held.time == length).map(held => held.key)
+    expect ranking.ever_in_top_during([period], top) == tenures
+    expect ranking.mostly_in_top_during([period], top) == ranking.mostly_in_top(period, top)
+    expect ranking.always_in_top_during([period], top) == ranking.always_in_top(period, top)
     for key in keys {
       expect ranking.stays(key, period, top) == replay.stays(key, top)
       expect ranking.longest_stay(key, period, top) == replay.longest_stay(key, top)
     }
+  }
+}
+
+fn expect_same_periods<K: Key + Owned + Copy, S: Owned + Copy + Ordered>(
+  ranking: Ranking<K, S>,
+  whole: Replay<K, S>,
+  periods: [Period],
+  keys: [K],
+  tops: [Int],
+) {
+  parts = whole.parts_during(periods)
+  length = parts.sum(((part, _)) => part.until - part.from)
+  for top in tops {
+    tenures = Replay { period: whole.period, parts }.tenures(keys, top)
+    expect ranking.ever_in_top_during(periods, top) == tenures
+    expect ranking.mostly_in_top_during(periods, top)
+      == tenures.filter(held => held.time * 2 > length)
+    expect ranking.always_in_top_during(periods, top)
+      == tenures.filter(held => held.time == length).map(held => held.key)
   }
 }

@@ -163,6 +163,11 @@ pub fn Replay.longest_stay(self, key: K, top: Int) -> Period? {
   @stays(key, top).sorted_by(stay => stay.from - stay.until).first()
 }
 
+// Returns the parts that are in any of the periods. No period may start or end inside a part.
+pub fn Replay.parts_during(self, periods: [Period]) -> List<(Period, List<Row<K, S>>)> {
+  @parts.filter(((part, _)) => periods.any(period => period.from <= part.from < period.until))
+}
+
 // Returns the keys that were ever in the top, with the most time first.
 pub fn Replay.tenures(self, keys: [K], top: Int) -> List<Tenure<K>> {
   var found = List<Tenure<K>>()
