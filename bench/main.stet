@@ -44,6 +44,7 @@ fn measure(ties: Ties, score_count: Int) {
   timed("stints of a middling key", () => ranking.history(middling, whole).size)
   timed("stays of the leader", () => ranking.stays(leader, whole).size)
   timed("keys ever in the top ten", () => ranking.ever_in_top(whole).size)
+  for count in [30, 1000] { measure_listed_periods(ranking, count) }
   for count in [1000, 100_000] {
     recent = Period { ..whole, from: Moment.from_seconds(batch_count - count) }
     corrections =
@@ -63,6 +64,21 @@ fn measure(ties: Ties, score_count: Int) {
     ranking.take_back(Moment.epoch())
     batch_count - lookup_count + 1
   })
+}
+
+// The periods are evenly spaced, and cover a third of the batches.
+fn measure_listed_periods(ranking: Ranking<Int>, count: Int) {
+  step = batch_count / count * 1s
+  periods = List.filled_by(count, n => {
+    from = Moment.epoch() + n * step
+    Period { from, until: from + step / 3 }
+  })
+
+  timed("keys in the top ten of {count} periods", () => ranking.ever_in_top_during(periods).size)
+  timed(
+    "their totals, asked separately",
+    () => periods.sum(period => ranking.ever_in_top(period).size),
+  )
 }
 
 // The idle servers share tenth place whenever only nine are busy, so they all keep crossing the

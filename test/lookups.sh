@@ -1,6 +1,7 @@
 #!/bin/sh
-# Checks that a question about a period skips the changes that are far from its rows, that
-# taking back a batch leaves the other keys alone, and that a correction leaves the earlier past.
+# Checks that a question about a period skips the changes that are far from its rows, that one
+# about a list skips those between its periods, that taking back a batch leaves the other keys
+# alone, and that a correction leaves the earlier past.
 #
 # The answers are the same either way, so this counts calls with `stet build --profile`. The counts
 # don't depend on the machine. Only a project's own calls are counted, so it builds a copy.
@@ -75,11 +76,16 @@ fn tell(story: Story, call: Str, ties: Ties, order: Order) {
   for n in 1..=5000 { chart.record(hour(n), mirrored(changes_at(story, n), order)) }
 
   whole = Period { from: hour(0), until: hour(5001) }
+  listed = [4900, 0, 2500, 2510].map(n => Period { from: hour(n), until: hour(n + 10) })
   match call {
     "nothing" => {}
     "history" => Console.print("{chart.history(story.key, whole)}")
     "stays" => Console.print("{chart.stays(story.key, whole)}")
     "ever_in_top" => Console.print("{chart.ever_in_top(whole)}")
+    "ever_during" => Console.print("{chart.ever_in_top_during(listed)}")
+    "mostly_during" => Console.print("{chart.mostly_in_top_during(listed)}")
+    "always_during" => Console.print("{chart.always_in_top_during(listed)}")
+    "ask_separately" => Console.print("{listed.map(period => chart.ever_in_top(period))}")
     "take_back" => chart.take_back(hour(5000))
     "correct" => correct(edit chart, order)
     "record_again" => record_again(edit chart, story, order)
@@ -132,6 +138,24 @@ expect_little_work chasers_swap history stays ever_in_top
 expect_little_work one_upset history stays ever_in_top
 expect_little_work leader_climbs history
 expect_little_work asked_key_left history
+
+# Expects a question about a list to read no more than asking about each period does.
+expect_like_asking_separately() {
+  reading='^(meter|prefix_sums|sequence|series|standings|timeline)[.]'
+  for call in nothing ask_separately; do count "$1" "$call"; done
+  theirs=$(added ask_separately "$reading")
+  [ "$theirs" -ge 1 ] || { echo "Nothing was counted. Was a module renamed?"; exit 1; }
+
+  for call in ever_during mostly_during always_during; do
+    count "$1" "$call"
+    ours=$(added "$call" "$reading")
+    echo "$1, $call: $ours calls that read the past, and $theirs to ask separately"
+    [ "$ours" -le "$theirs" ] || { echo "That's too many."; exit 1; }
+  done
+}
+
+expect_like_asking_separately last_sinks
+expect_like_asking_separately leader_climbs
 
 # Expects a correction to make at most so many times the calls that recording it again does.
 expect_like_recording() {
