@@ -425,6 +425,13 @@ pub fn Ranking.always_in_top_during(self, periods: [Period], top: Rank = 10) -> 
 }
 
 fn Ranking.tenures(self, parts: [Period], top: Rank) -> List<Tenure<K>> {
+  claim every key: K {
+    (any held in result { held.key == key }) == (@total_micros(key, parts, top) > 0)
+  }
+
+  claim every held in result { held.time.micros() == @total_micros(held.key, parts, top) }
+  claim @are_longest_first(result)
+
   tenure.totals(@timeline, parts, top).map(((id, time)) => Tenure { key: @keys[id], time })
 }
 
@@ -653,8 +660,13 @@ spec fn Ranking.micros_in_top(self, key: K, period: Period, top: Int) -> Int {
 
 // Whether each of these has its key's time in the top, and they're listed longest first.
 spec fn Ranking.are_tenures(self, tenures: [Tenure<K>], period: Period, top: Int) -> Bool {
+  (every held in tenures { held.time.micros() == @micros_in_top(held.key, period, top) })
+    and @are_longest_first(tenures)
+}
+
+spec fn Ranking.are_longest_first(self, tenures: [Tenure<K>]) -> Bool {
   every j, held in tenures {
-    held.time.micros() == @micros_in_top(held.key, period, top) and every i in 0..j {
+    every i in 0..j {
       above = tenures[i]
       above.time > held.time or (above.time == held.time and @scored_before(above.key, held.key))
     }

@@ -79,7 +79,15 @@ pub fn totals<S: Owned + Copy + Ordered>(
 
   // Each period gets a meter of its own, since one for them all would read the moves in between.
   var times = Map<Id, Duration>()
-  for period in periods {
+  for done, period in periods {
+    invariant every id: Id {
+      credited(times, id) == total_micros(timeline, id, periods[..done], top)
+    }
+
+    invariant every id: Id {
+      0 <= credited(times, id) <= if done == 0 { 0 } else { micros_before(periods[done - 1].until) }
+    }
+
     add_up(edit times, timeline, cutoff_spans(timeline, period, top))
   }
 
@@ -96,7 +104,7 @@ fn cutoff_spans<S: Owned + Copy + Ordered>(
   period: Period,
   top: Rank,
 ) -> List<Span<S>> {
-  claim are_in_order(result)
+  claim are_in_order(result) and every span in result { period.from <= span.period.from }
   claim every id: Id {
     micros_admitted(result, timeline, id)
       == timeline.micros_in_top(id, period.from, period.until, top)
@@ -106,7 +114,10 @@ fn cutoff_spans<S: Owned + Copy + Ordered>(
   while not rest.is_empty() {
     decreases rest.length().micros()
     invariant period.from <= rest.from and rest.until == period.until
-    invariant are_in_order(spans) and every span in spans { span.period.until <= rest.from }
+    invariant are_in_order(spans) and every span in spans {
+      period.from <= span.period.from and span.period.until <= rest.from
+    }
+
     invariant every id: Id {
       micros_admitted(spans, timeline, id)
         == timeline.micros_in_top(id, period.from, rest.from, top)
@@ -148,6 +159,10 @@ fn add_up<S: Owned + Copy + Ordered>(
   spans: [Span<S>],
 ) {
   proved require are_in_order(spans)
+  proved require every id: Id {
+    every span in spans { 0 <= credited(times, id) <= micros_before(span.period.from) }
+  }
+
   claim every id: Id {
     credited(times, id) == credited(old times, id) + micros_admitted(spans, timeline, id)
   }

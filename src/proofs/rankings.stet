@@ -129,6 +129,11 @@ spec fn Ranking.entry_at(self, key: K, time: Moment) -> standings.Entry<S>? {
   @timeline.held(try @ids.get(key), time)
 }
 
+spec fn Ranking.total_micros(self, key: K, parts: [Period], top: Int) -> Int {
+  id = @ids.get(key) else return 0
+  tenure.total_micros(@timeline, id, parts, top)
+}
+
 proof fn time_counts_every_moment<K: Key + Owned + Copy, S: Owned + Copy + Ordered>(
   ranking: Ranking<K, S>,
   period: Period,
