@@ -97,12 +97,15 @@ pub fn record_ints(edit ranking: Ranking<Text>, now: Moment, changes: [Change<Te
 
 // A generic call is only proved for the types that the package gives it. Nothing else makes these
 // calls with Text keys.
-pub fn call_with_text_keys(ranking: Ranking<Text>, key: Text, period: Period) {
+pub fn call_with_text_keys(ranking: Ranking<Text>, key: Text, period: Period, periods: [Period]) {
   _ = Ranking<Text>.new(:competition)
   _ = ranking.size_at(period.from)
   _ = ranking.top_at(period.from)
   _ = ranking.longest_stay(key, period)
   _ = ranking.mostly_in_top(period)
+  _ = ranking.ever_in_top_during(periods)
+  _ = ranking.mostly_in_top_during(periods)
+  _ = ranking.always_in_top_during(periods)
 }
 
 // Floats have a NaN, which has no order, and two zeros, which are equal but not identical. An
@@ -127,7 +130,12 @@ pub fn correct_floats(edit ranking: Ranking<Text, F64>, corrections: [Correction
   ranking.correct(corrections)
 }
 
-pub fn call_with_float_scores(ranking: Ranking<Text, F64>, key: Text, period: Period) {
+pub fn call_with_float_scores(
+  ranking: Ranking<Text, F64>,
+  key: Text,
+  period: Period,
+  periods: [Period],
+) {
   _ = Ranking<Text, F64>.new(:competition)
   _ = ranking.rank_at(key, period.from)
   _ = ranking.size_at(period.from)
@@ -136,4 +144,7 @@ pub fn call_with_float_scores(ranking: Ranking<Text, F64>, key: Text, period: Pe
   _ = ranking.longest_stay(key, period)
   _ = ranking.mostly_in_top(period)
   _ = ranking.always_in_top(period)
+  _ = ranking.ever_in_top_during(periods)
+  _ = ranking.mostly_in_top_during(periods)
+  _ = ranking.always_in_top_during(periods)
 }

@@ -7,7 +7,7 @@ part src/corrections, src/proofs/corrections, src/proofs/rankings
 
 import ./src/history
 import ./src/overlaps { Layer }
-import ./src/period as periods { without_overlaps }
+import ./src/period as periods { covers, has_any_time, moments_of, total_length, without_overlaps }
 import ./src/rules
 import ./src/sequence
 import ./src/series { Series }
@@ -335,7 +335,7 @@ pub fn Ranking.stays(self, key: K, period: Period, top: Rank = 10) -> List<Perio
   claim never panics except ["deep recursion"]
   claim periods.are_apart(result)
   claim every time: Moment {
-    periods.covers(result, time) == (period.has(time) and @is_in_top(key, time, top))
+    covers(result, time) == (period.has(time) and @is_in_top(key, time, top))
   }
 
   id = @ids.get(key) else return []
@@ -407,20 +407,51 @@ pub fn Ranking.always_in_top(self, period: Period, top: Rank = 10) -> List<K> {
 // Returns every key that was at rank `top` or better during any of the periods, with the most time
 // there first. The periods may be in any order, and a moment that's in several counts once.
 pub fn Ranking.ever_in_top_during(self, periods: [Period], top: Rank = 10) -> List<Tenure<K>> {
-  @tenures(without_overlaps(periods), top)
+  claim terminates
+  claim never panics except ["deep recursion"]
+  claim every key: K {
+    (any held in result { held.key == key }) == @is_ever_in_top_during(key, periods, top)
+  }
+
+  claim @are_tenures_during(result, periods, top)
+
+  parts = without_overlaps(periods)
+  proof parts_count_every_moment(self, periods, parts, top)
+  @tenures(parts, top)
 }
 
 // Returns those that were there for more than half of the time that the periods cover.
 pub fn Ranking.mostly_in_top_during(self, periods: [Period], top: Rank = 10) -> List<Tenure<K>> {
+  claim terminates
+  claim never panics except ["deep recursion"]
+  claim every key: K {
+    (any held in result { held.key == key })
+      == (2 * @micros_in_top_during(key, periods, top) > moments_of(periods).size)
+  }
+
+  claim @are_tenures_during(result, periods, top)
+
   parts = without_overlaps(periods)
-  whole = parts.sum(period => period.length())
+  proof parts_count_every_moment(self, periods, parts, top)
+  whole = total_length(parts)
   @tenures(parts, top).filter(held => held.time > whole - held.time)
 }
 
 // Returns those that were there for all of that time.
 pub fn Ranking.always_in_top_during(self, periods: [Period], top: Rank = 10) -> List<K> {
+  claim terminates
+  claim never panics except ["deep recursion"]
+  claim every key: K {
+    result.has(key) == (has_any_time(periods) and @is_always_in_top_during(key, periods, top))
+  }
+
+  claim every j, key in result {
+    every i in 0..j { @scored_before(result[i], key) }
+  }
+
   parts = without_overlaps(periods)
-  whole = parts.sum(period => period.length())
+  proof parts_count_every_moment(self, periods, parts, top)
+  whole = total_length(parts)
   @tenures(parts, top).filter(held => held.time == whole).map(held => held.key)
 }
 
@@ -662,6 +693,32 @@ spec fn Ranking.micros_in_top(self, key: K, period: Period, top: Int) -> Int {
 spec fn Ranking.are_tenures(self, tenures: [Tenure<K>], period: Period, top: Int) -> Bool {
   (every held in tenures { held.time.micros() == @micros_in_top(held.key, period, top) })
     and @are_longest_first(tenures)
+}
+
+spec fn Ranking.is_ever_in_top_during(self, key: K, periods: [Period], top: Int) -> Bool {
+  any time: Moment { covers(periods, time) and @is_in_top(key, time, top) }
+}
+
+spec fn Ranking.is_always_in_top_during(self, key: K, periods: [Period], top: Int) -> Bool {
+  every time: Moment {
+    if covers(periods, time) { @is_in_top(key, time, top) }
+  }
+}
+
+// Counts the moments that any of the periods covers, and at which a key was in the top.
+spec fn Ranking.micros_in_top_during(self, key: K, periods: [Period], top: Int) -> Int {
+  moments_of(periods).count(time => @is_in_top(key, time, top))
+}
+
+spec fn Ranking.are_tenures_during(
+  self,
+  tenures: [Tenure<K>],
+  periods: [Period],
+  top: Int,
+) -> Bool {
+  (every held in tenures {
+    held.time.micros() == @micros_in_top_during(held.key, periods, top)
+  }) and @are_longest_first(tenures)
 }
 
 spec fn Ranking.are_longest_first(self, tenures: [Tenure<K>]) -> Bool {

@@ -59,6 +59,9 @@ fn count_mentions<K: Key + Owned + Copy, S: Owned + Copy + Ordered>(
     Int(chart.longest_stay(key, period) is not none),
     chart.mostly_in_top(period).size,
     chart.always_in_top(period).size,
+    chart.ever_in_top_during([period, period]).size,
+    chart.mostly_in_top_during([period, period]).size,
+    chart.always_in_top_during([period, period]).size,
   ]
 }
 
@@ -82,4 +85,4 @@ END
 
 stet release
 out/main | sort -u > answers
-echo "[1, 1, 1, 1, 1, 1]" | diff - answers
+echo "[1, 1, 1, 1, 1, 1, 1, 1, 1]" | diff - answers

@@ -15,13 +15,42 @@ pub fn are_successive(periods: [Period]) -> Bool {
 // Parts that touch aren't joined, so a question about them never has to read a batch that asking
 // about each period would have skipped.
 pub fn without_overlaps(periods: [Period]) -> List<Period> {
+  claim are_parts_of(result, periods)
+
+  sorted = periods.sorted_by(listed => listed.from)
   var parts = List<Period>()
-  for period in periods.sorted_by(listed => listed.from) {
+  for done, period in sorted {
+    invariant are_parts_of(parts, sorted[..done]) and every piece in parts { not piece.is_empty() }
+    invariant every time: Moment {
+      if done > 0 and parts.last() is some(last) and sorted[done - 1].from <= time < last.until {
+        covers(parts, time)
+      }
+    }
+
     from = max(period.from, parts.last()?.until else period.from)
     if from < period.until { parts.push(Period { ..period, from }) }
   }
 
   parts
+}
+
+pub fn total_length(parts: [Period]) -> Duration {
+  claim if are_disjoint(parts) {
+    result.micros() == parts.sum(period => period.length().micros())
+  }
+
+  var total = 0s
+  for done, period in parts {
+    invariant if are_disjoint(parts) {
+      total.micros()
+        == parts[..done].sum(earlier => earlier.length().micros())
+        <= if done == 0 { 0 } else { micros_before(parts[done - 1].until) }
+    }
+
+    total += period.length()
+  }
+
+  total
 }
 
 pub spec fn Period.has(self, time: Moment) -> Bool { @from <= time < @until }
@@ -35,6 +64,40 @@ pub spec fn are_apart(periods: [Period]) -> Bool {
 
 pub spec fn covers(periods: [Period], time: Moment) -> Bool {
   any period in periods { period.has(time) }
+}
+
+pub spec fn has_any_time(periods: [Period]) -> Bool {
+  any period in periods { not period.is_empty() }
+}
+
+// Whether the parts are in order, don't overlap, and cover the same moments as the periods.
+pub spec fn are_parts_of(parts: [Period], periods: [Period]) -> Bool {
+  are_disjoint(parts) and every time: Moment { covers(parts, time) == covers(periods, time) }
+}
+
+pub spec fn are_disjoint(periods: [Period]) -> Bool {
+  every j, period in periods {
+    every i in 0..j { periods[i].until <= period.from }
+  }
+}
+
+// Periods that don't overlap can't add up to more than this by a moment, so their total fits in a
+// Duration.
+pub spec fn micros_before(time: Moment) -> Int { time.micros() + (1 << 59) }
+
+pub const end_of_time = Moment.epoch() + (1 << 59) * 1us
+
+// Lists each moment that any of the periods covers, once. Moments are a microsecond apart.
+pub spec fn moments_of(periods: [Period]) -> [Moment] { moments_before(periods, end_of_time) }
+
+pub spec fn moments_before(periods: [Period], end: Moment) -> [Moment] {
+  decreases micros_before(end)
+  claim every time: Moment { result.has(time) == (time < end and covers(periods, time)) }
+
+  last = end - 1us
+  if last == end { return [] }
+  earlier = moments_before(periods, last)
+  if covers(periods, last) { earlier + [last] } else { earlier }
 }
 
 // Periods with gaps between them can only cover a whole one by being it.

@@ -3,7 +3,7 @@
 part proofs/tenure
 
 import ./meter { Meter }
-import ./period { Period, are_apart, are_successive, covers }
+import ./period { Period, are_apart, are_successive, covers, micros_before }
 import ./prefix_sums { longest_micros }
 import ./rules { Rank }
 import ./standings {

@@ -29,6 +29,9 @@ fn describe<S: Owned + Copy + Ordered>(low: S, high: S) {
   leaders = chart.top_at(period.from, top: 1).map(row => row.key)
     + chart.mostly_in_top(period, top: 1).map(held => held.key)
     + chart.always_in_top(period, top: 1)
+    + chart.ever_in_top_during([period, period], top: 1).map(held => held.key)
+    + chart.mostly_in_top_during([period, period], top: 1).map(held => held.key)
+    + chart.always_in_top_during([period, period], top: 1)
   has_stayed = chart.longest_stay("bo", period) == period
   Console.print("{rank} {leaders.join(" ")} {chart.history("ann", period).size} {has_stayed}")
 }
@@ -51,4 +54,4 @@ END
 
 stet release
 out/main > answers
-for _ in 1 2 3 4; do echo "2 bo bo bo 1 true"; done | diff - answers
+for _ in 1 2 3 4; do echo "2 bo bo bo bo bo bo 1 true"; done | diff - answers

@@ -151,6 +151,63 @@ proof fn time_counts_every_moment<K: Key + Owned + Copy, S: Owned + Copy + Order
   }
 }
 
+proof fn parts_count_every_moment<K: Key + Owned + Copy, S: Owned + Copy + Ordered>(
+  ranking: Ranking<K, S>,
+  listed: [Period],
+  parts: [Period],
+  top: Int,
+) {
+  require periods.are_parts_of(parts, listed)
+  claim parts.sum(period => period.length().micros()) == moments_of(listed).size
+  claim every key: K {
+    ranking.total_micros(key, parts, top) == ranking.micros_in_top_during(key, listed, top)
+  }
+
+  claim has_any_time(listed) == (moments_of(listed).size > 0)
+  claim every key: K {
+    micros = ranking.total_micros(key, parts, top)
+    ranking.is_ever_in_top_during(key, listed, top) == (micros > 0)
+      and ranking.is_always_in_top_during(key, listed, top) == (micros == moments_of(listed).size)
+  }
+
+  parts_add_up(ranking, listed, parts, periods.end_of_time, top)
+  prove every period in listed { period.is_empty() or moments_of(listed).has(period.from) }
+  prove every time in moments_of(listed) { covers(listed, time) }
+}
+
+// This takes a microsecond at a time off the end of the last part.
+proof fn parts_add_up<K: Key + Owned + Copy, S: Owned + Copy + Ordered>(
+  ranking: Ranking<K, S>,
+  listed: [Period],
+  parts: [Period],
+  end: Moment,
+  top: Int,
+) {
+  decreases (periods.micros_before(end), parts.size)
+  require periods.are_disjoint(parts), every period in parts { period.until <= end }
+  require every time: Moment {
+    if time < end { covers(parts, time) == covers(listed, time) }
+  }
+
+  spec moments = periods.moments_before(listed, end)
+  claim parts.sum(period => period.length().micros()) == moments.size
+  claim every key: K {
+    ranking.total_micros(key, parts, top)
+      == moments.count(time => ranking.is_in_top(key, time, top))
+  }
+
+  if parts.last() is some(last) {
+    rest = parts[..parts.size - 1]
+    if last.is_empty() {
+      parts_add_up(ranking, listed, rest, end, top)
+    } else if last.until == end {
+      parts_add_up(ranking, listed, rest + [Period { ..last, until: end - 1us }], end - 1us, top)
+    } else {
+      parts_add_up(ranking, listed, parts, end - 1us, top)
+    }
+  }
+}
+
 proof fn behind_is_not_first(ranking: Ranking<Text>, key: Text, other: Text, time: Moment) {
   require ranking.is_ahead(key, other, time)
   claim not ranking.is_in_top(other, time, 1)

@@ -49,9 +49,6 @@ pub spec fn total_micros<S: Owned + Copy + Ordered>(
   periods.sum(period => timeline.micros_in_top(id, period.from, period.until, top))
 }
 
-// No key can have had more time than this by a moment, so its total fits in a Duration.
-spec fn micros_before(time: Moment) -> Int { time.micros() + (1 << 59) }
-
 spec fn credited(times: Map<Id, Duration>, id: Id) -> Int { (times.get(id) else 0s).micros() }
 
 // A key that neither joins nor leaves the top after `middle` gets all of that time, or none of it.
