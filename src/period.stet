@@ -16,11 +16,13 @@ pub fn are_successive(periods: [Period]) -> Bool {
 // about each period would have skipped.
 pub fn without_overlaps(periods: [Period]) -> List<Period> {
   claim are_parts_of(result, periods)
+  claim if periods is [only] and not only.is_empty() { result == [only] }
 
   sorted = periods.sorted_by(listed => listed.from)
   var parts = List<Period>()
   for done, period in sorted {
     invariant are_parts_of(parts, sorted[..done]) and every piece in parts { not piece.is_empty() }
+    invariant parts.size <= done
     invariant every time: Moment {
       if done > 0 and parts.last() is some(last) and sorted[done - 1].from <= time < last.until {
         covers(parts, time)

@@ -108,6 +108,46 @@ pub proof fn leading_key_keeps_its_stay(ranking: Ranking<Text>, key: Text, perio
   periods.one_covers_all(ranking.stays(key, period, top: 1), period)
 }
 
+// If a key was in the top of two rankings at the same listed moments, they both say the same of it,
+// whatever happened at other times.
+pub proof fn unlisted_time_is_ignored(
+  ours: Ranking<Text>,
+  theirs: Ranking<Text>,
+  key: Text,
+  listed: [Period],
+  top: Rank,
+) {
+  require every time: Moment {
+    if covers(listed, time) {
+      ours.is_in_top(key, time, top) == theirs.is_in_top(key, time, top)
+    }
+  }
+
+  claim every held in ours.ever_in_top_during(listed, top) {
+    if held.key == key { theirs.ever_in_top_during(listed, top).has(held) }
+  }
+
+  claim every held in ours.mostly_in_top_during(listed, top) {
+    if held.key == key { theirs.mostly_in_top_during(listed, top).has(held) }
+  }
+
+  claim ours.always_in_top_during(listed, top).has(key)
+    == theirs.always_in_top_during(listed, top).has(key)
+
+  count_same(
+    moments_of(listed),
+    time => ours.is_in_top(key, time, top),
+    time => theirs.is_in_top(key, time, top),
+  )
+}
+
+// A list of one period gets the same answers as that period does.
+pub proof fn one_listed_period_agrees(ranking: Ranking<Text>, period: Period, top: Rank) {
+  claim ranking.ever_in_top_during([period], top) == ranking.ever_in_top(period, top)
+  claim ranking.mostly_in_top_during([period], top) == ranking.mostly_in_top(period, top)
+  claim ranking.always_in_top_during([period], top) == ranking.always_in_top(period, top)
+}
+
 // Whether a key has a score, and the other has a worse one or none.
 pub spec fn Ranking.is_ahead(self, key: K, other: K, time: Moment) -> Bool {
   ours = @entry_at(key, time) else return false
