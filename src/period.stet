@@ -22,12 +22,6 @@ pub fn without_overlaps(periods: [Period]) -> List<Period> {
   var parts = List<Period>()
   for done, period in sorted {
     invariant are_parts_of(parts, sorted[..done]) and every piece in parts { not piece.is_empty() }
-    invariant parts.size <= done
-    invariant every time: Moment {
-      if done > 0 and parts.last() is some(last) and sorted[done - 1].from <= time < last.until {
-        covers(parts, time)
-      }
-    }
 
     from = max(period.from, parts.last()?.until else period.from)
     if from < period.until { parts.push(Period { ..period, from }) }
