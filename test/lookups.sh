@@ -3,16 +3,9 @@
 # about a list skips those between its periods, that taking back a batch leaves the other keys
 # alone, and that a correction leaves the earlier past.
 #
-# The answers are the same either way, so this counts calls with `stet build --profile`. The counts
-# don't depend on the machine. Only a project's own calls are counted, so it builds a copy.
+# The answers are the same either way, so this counts calls.
 set -eu
-
-scratch=$(mktemp -d)
-trap 'rm -rf "$scratch"' EXIT
-
-cp -R package.stet rankings.stet src "$scratch"
-cd "$scratch"
-mkdir count
+. test/counting.sh
 
 cat > count/main.stet <<'END'
 import rankings { Change, Correction, Order, Period, Ranking, Ties }
@@ -102,20 +95,8 @@ fn main() {
 }
 END
 
-# Runs a story and then a call, and leaves each function's count of calls in CALL.calls.
-count() {
-  stet build count/main.stet -o tmp/main --profile -- tmp/main "$1" "$2" > log 2>&1 ||
-    { cat log; exit 1; }
-  mv tmp/main.calls "$2.calls"
-}
-
 # Prints how many calls of the matching functions a call added, on average over the 8 rankings.
-added() {
-  awk -v functions="$2" '
-    $2 ~ functions { gsub(",", "", $1); total += (FILENAME == "nothing.calls" ? -$1 : $1) }
-    END { print int(total / 8) }
-  ' nothing.calls "$1.calls"
-}
+added() { echo $(($(total_added "$1" "$2") / 8)); }
 
 expect_little_work() {
   story=$1
