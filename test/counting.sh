@@ -23,3 +23,20 @@ total_added() {
     END { printf "%d\n", total }
   ' nothing.calls "$1.calls"
 }
+
+# Expects a call to add at most a percentage of the calls that another one does, in a story.
+expect_at_most() {
+  ours=$(total_added "$1" .)
+  theirs=$(total_added "$3" .)
+  echo "$story: $1 makes $ours calls, and $3 makes $theirs"
+
+  [ "$ours" -ge 1 ] || { echo "Nothing was counted."; exit 1; }
+  [ $((100 * ours)) -le $((${2%\%} * theirs)) ] || { echo "That's over $2."; exit 1; }
+}
+
+# Counts `nothing` and then each of the calls, in a story.
+count_all() {
+  story=$1
+  shift
+  for call in nothing "$@"; do count "$story" "$call"; done
+}

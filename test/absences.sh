@@ -1,0 +1,62 @@
+#!/bin/sh
+# Checks that a key's stays cost next to nothing for the time when it was absent. Asking about all
+# of time should take about as many calls as asking about just the spells when it was present.
+set -eu
+. test/counting.sh
+
+cat > count/main.stet <<'END'
+import rankings { Change, Correction, Period, Ranking }
+
+data Story { chart: Ranking<Int>, key: Int, spells: List<Period> }
+
+fn hour(n: Int) -> Moment { Moment.epoch() + n * 1h }
+
+fn hours(from: Int, until: Int) -> Period { Period { from: hour(from), until: hour(until) } }
+
+// Each hour, the ten oldest of 100 keys leave and ten new ones take the lead.
+fn weekly() -> Story {
+  var chart = Ranking<Int>.new(:competition)
+  for n in 0..3500 {
+    var changes = List.filled_by(100, i => Change<Int>.set(10 * n + i, 10 * n + i))
+    for key in 10 * n - 10..10 * n { changes.push(:remove(key)) }
+    chart.record(hour(n), changes)
+  }
+
+  Story { chart, key: 20_000, spells: [hours(1991, 2001)] }
+}
+
+fn with_comebacks(take story: Story) -> Story {
+  story.chart.record(hour(3500), [:set(story.key, 99_999)])
+  story.chart.correct([Correction { period: hours(5, 25), change: :set(story.key, 99_999) }])
+  story.spells.extend([hours(5, 25), hours(3500, 3510)])
+  story
+}
+
+fn ask(story: Story, call: Str) {
+  whole = hours(-10, 3510)
+  match call {
+    "nothing" => {}
+    "stays" => Console.print("{story.chart.stays(story.key, whole)}")
+    "longest_stay" => Console.print("{story.chart.longest_stay(story.key, whole) else whole}")
+    "each_spell" => for spell in story.spells {
+      Console.print("{story.chart.stays(story.key, spell)}")
+    }
+    else => panic("no such call")
+  }
+}
+
+fn main() {
+  [name, call] = Env.args().map(arg => "{arg}") else panic("usage: STORY CALL")
+  match name {
+    "weekly" => ask(weekly(), call)
+    "comebacks" => ask(with_comebacks(weekly()), call)
+    else => panic("no such story")
+  }
+}
+END
+
+for story in weekly comebacks; do
+  count_all "$story" stays longest_stay each_spell
+  expect_at_most stays 150% each_spell
+  expect_at_most longest_stay 150% each_spell
+done
