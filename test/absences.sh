@@ -5,7 +5,8 @@ set -eu
 . test/counting.sh
 
 cat > count/main.stet <<'END'
-import rankings { Change, Correction, Period, Ranking }
+import random
+import rankings { Change, Correction, Period, Ranking, Ties }
 
 data Story { chart: Ranking<Int>, key: Int, spells: List<Period> }
 
@@ -32,6 +33,32 @@ fn with_comebacks(take story: Story) -> Story {
   story
 }
 
+// Key 0 comes and goes at random, in or below the top of 50 others. Those with the highest scores
+// change each hour, or else just those with the lowest do, so that nothing near the top ever does.
+fn drawn(seed: Int, is_top_busy: Bool) -> Story {
+  var rng = random.new(seed), chart = Ranking<Int>.new(Ties.all[seed % 4]), spells = List<Period>()
+  chart.record(hour(0), List.filled_by(50, i => Change<Int>.set(i + 1, 100 * i)))
+  for from in 0..3000 by 1000 {
+    start = from + rng.below(500)
+    if rng.below(4) > 0 { spells.push(hours(start, start + 1 + rng.below(20))) }
+  }
+
+  for n in 0..3500 {
+    score = if spells.any(spell => spell.from <= hour(n) < spell.until) {
+      some(if rng.below(4) == 0 { 4500 } else { rng.below(3000) })
+    } else {
+      none
+    }
+
+    chart.record(hour(n), [
+      if score is some(value) { :set(0, value) } else { :remove(0) },
+      if is_top_busy { :set(50 - rng.below(10), 4000 + rng.below(999)) } else { :set(1, -n) },
+    ])
+  }
+
+  Story { chart, key: 0, spells }
+}
+
 fn ask(story: Story, call: Str) {
   whole = hours(-10, 3510)
   match call {
@@ -50,6 +77,8 @@ fn main() {
   match name {
     "weekly" => ask(weekly(), call)
     "comebacks" => ask(with_comebacks(weekly()), call)
+    "busy_top" => for seed in 0..24 { ask(drawn(seed, is_top_busy: true), call) }
+    "quiet_top" => for seed in 0..24 { ask(drawn(seed, is_top_busy: false), call) }
     else => panic("no such story")
   }
 }
@@ -59,4 +88,10 @@ for story in weekly comebacks; do
   count_all "$story" stays longest_stay each_spell
   expect_at_most stays 150% each_spell
   expect_at_most longest_stay 150% each_spell
+done
+
+# A quiet spell takes just one look at the top, and the absence after it may cost as much again.
+for story in busy_top quiet_top; do
+  count_all "$story" stays each_spell
+  expect_at_most stays 200% each_spell
 done
