@@ -21,17 +21,22 @@ pub fn stays<S: Owned + Copy + Ordered>(
   require id < timeline.careers.size
   claim are_stays(result, timeline, id, period.from, period.until, top)
 
-  var found = List<Period>(), rest = period
+  var found = List<Period>(), rest = period, horizon = period.from
   while not rest.is_empty() {
     decreases rest.length().micros()
-    invariant period.from <= rest.from and rest.until == period.until
+    invariant period.from <= rest.from and rest.until == period.until and horizon <= period.until
     invariant are_stays(found, timeline, id, period.from, rest.from, top)
 
-    (span, standings, _) = steady_top(timeline, rest, top)
-    if timeline.entry_at(id, span.from) is some(entry) and standings.rank_of(entry) <= top {
-      add_stay(edit found, span)
+    entry = timeline.entry_at(id, rest.from) else {
+      next_step = timeline.careers[id].next_step_after(rest.from) else break
+      rest.from = min(next_step, rest.until)
+      continue
     }
 
+    // A key can leave without disturbing the top, so the scan has to be told where to stop.
+    if horizon <= rest.from { horizon = timeline.soon_after_leaving(id, rest) }
+    (span, standings, _) = steady_top(timeline, Period { ..rest, until: horizon }, top)
+    if standings.rank_of(entry) <= top { add_stay(edit found, span) }
     rest.from = span.until
   }
 

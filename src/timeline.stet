@@ -137,7 +137,7 @@ pub fn Timeline.movers_from(self, from: Moment) -> List<(Moment, Id)> {
     every step in career.steps { step.since < from or result.has((step.since, id)) }
   }
 
-  @moves[@moves.partition_point(move => move.time < from)..].map(
+  @moves[@count_moves_before(from)..].map(
     move => (move.time, move.id() else panic("a move adds or removes an entry"))
   )
 }
@@ -176,6 +176,33 @@ pub fn Timeline.quiet_start(self, period: Period, watched: Positions) -> Period 
   }
 
   period
+}
+
+// Scanning this many moves takes about as long as looking up the standings again.
+const moves_per_lookup = 256
+
+// Returns a moment that's a few moves after a key next leaves, or the period's end if that's
+// sooner. It's not the very moment, so that a scan needn't start again after each brief absence.
+internal fn Timeline.soon_after_leaving(self, id: Id, period: Period) -> Moment {
+  proved require id < @careers.size and not period.is_empty()
+  claim period.from < result <= period.until
+
+  career = @careers[id]
+  for step in career.steps[career.steps_by(period.from)..] {
+    if step.since >= period.until { break }
+    if step.value is none {
+      later = @moves.get(@count_moves_before(step.since) + moves_per_lookup) else break
+      return min(later.time, period.until)
+    }
+  }
+
+  period.until
+}
+
+fn Timeline.count_moves_before(self, time: Moment) -> Size {
+  claim are_first_before(@moves, result, time)
+
+  @moves.partition_point(move => move.time < time)
 }
 
 fn Timeline.count_moves_by(self, time: Moment) -> Int {
@@ -261,7 +288,7 @@ pub fn Timeline.take_back(edit self, from: Moment) {
     }
   }
 
-  kept = @moves.partition_point(move => move.time < from)
+  kept = @count_moves_before(from)
   cut_careers(edit @careers, @moves, kept, from)
   @moves.truncate(kept)
   @versions.take_back(from)

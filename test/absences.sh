@@ -59,6 +59,19 @@ fn drawn(seed: Int, is_top_busy: Bool) -> Story {
   Story { chart, key: 0, spells }
 }
 
+// The last of 50 keys leaves and comes back each hour, which never disturbs the top.
+fn flickering() -> Story {
+  var chart = Ranking<Int>.new(:competition), spells = List<Period>()
+  chart.record(hour(0), List.filled_by(50, key => Change<Int>.set(key, key)))
+  for n in 0..3500 by 2 {
+    chart.record(hour(n), [:set(0, 0)])
+    chart.record(hour(n + 1), [:remove(0)])
+    spells.push(hours(n, n + 1))
+  }
+
+  Story { chart, key: 0, spells }
+}
+
 fn ask(story: Story, call: Str) {
   whole = hours(-10, 3510)
   match call {
@@ -79,6 +92,7 @@ fn main() {
     "comebacks" => ask(with_comebacks(weekly()), call)
     "busy_top" => for seed in 0..24 { ask(drawn(seed, is_top_busy: true), call) }
     "quiet_top" => for seed in 0..24 { ask(drawn(seed, is_top_busy: false), call) }
+    "flickering" => ask(flickering(), call)
     else => panic("no such story")
   }
 }
@@ -95,3 +109,7 @@ for story in busy_top quiet_top; do
   count_all "$story" stays each_spell
   expect_at_most stays 200% each_spell
 done
+
+# Scanning past a brief absence is far cheaper than looking at the top again after it.
+count_all flickering stays each_spell
+expect_at_most stays 5% each_spell

@@ -118,7 +118,7 @@ expect_little_work last_flickers history stays ever_in_top
 expect_little_work chasers_swap history stays ever_in_top
 expect_little_work one_upset history stays ever_in_top
 expect_little_work leader_climbs history
-expect_little_work asked_key_left history
+expect_little_work asked_key_left history stays
 
 # Expects a question about a list to read no more than asking about each period does.
 expect_like_asking_separately() {
