@@ -329,3 +329,69 @@ test "a correction frees the room of the changes that it removes" {
   expect bytes_for_each_batch(edit chart, n => :set(0, n))
     >= bytes_for_each_batch(edit right, n => :set(0, n))
 }
+
+// Measures all of a ranking's lists and maps, by copying them. A copy shares the trees, which
+// test/overridden.sh measures.
+fn kept(chart: Ranking<Int>) -> List<Int> {
+  var copies = List<Ranking<Int>>()
+  sizes(chart) + [sim.bytes_allocated(() => copies.push(chart))]
+}
+
+test "replacing the whole chart keeps as much as recording just what changed" {
+  var scores = List.filled_by(1000, i => Change<Int>.set(i + 1, i + 1))
+  removals = List.filled_by(1000, i => Change<Int>.remove(i + 1))
+  var chart = Ranking<Int>.new(:competition)
+  chart.record(hour(0), scores)
+
+  var lean = copy chart
+  for n in 1..=100 {
+    scores[n - 1] = :set(n, 2000 + n)
+    chart.record(hour(n), removals + scores)
+    lean.record(hour(n), [scores[n - 1]])
+  }
+
+  expect chart.page_at(hour(100), offset: 0, limit: 3).map(row => row.key) == [100, 99, 98]
+  expect chart.rank_at(1000, hour(100)) == 101
+  expect chart.longest_stay(1, hours(0, 101)) == hours(1, 11)
+  expect kept(chart) == kept(lean)
+}
+
+test "a chart that's stamped with its day keeps as much as each day's last batch" {
+  var chart = Ranking<Int>.new(:competition), lean = copy chart
+  for day in 0..5 {
+    for j in 1..=100 {
+      scores = List.filled_by(1000, i => Change<Int>.set(i + 1, (i + 1) * j + day))
+      chart.record(hour(24 * day), scores)
+      if j == 100 { lean.record(hour(24 * day), scores) }
+    }
+  }
+
+  chart.record(hour(120), [])
+  lean.record(hour(120), [])
+  expect chart.history(1000, hours(0, 120)) == List.filled_by(5, day => {
+    Stint { period: hours(24 * day, 24 * day + 24), rank: 1, score: 100_000 + day }
+  })
+
+  expect kept(chart) == kept(lean)
+}
+
+test "overridden changes order the newcomers, but not the keys that had already appeared" {
+  var chart = Ranking<Text>.new(:first_to_score)
+  chart.record(hour(0), [
+    :set("ann", 5),
+    :set("bo", 5),
+    :remove("ann"),
+    :set("ann", 5),
+    :set("cy", 5),
+    :set("bo", 5),
+  ])
+
+  removals: List<Change<Text>> = [:remove("ann"), :remove("bo"), :remove("cy")]
+  chart.record(hour(1), removals + [:set("cy", 5), :set("ann", 5), :set("bo", 5)])
+  chart.record(hour(2), removals)
+  chart.record(hour(2), [:set("cy", 5), :set("ann", 5), :set("bo", 6)])
+  chart.record(hour(2), [:set("bo", 5)])
+  chart.record(hour(3), [])
+  expect chart.page_at(hour(each(0, 1, 3)), 0, 10).map(row => row.key) == ["bo", "ann", "cy"]
+  expect chart.history("bo", hours(0, 10)) == [Stint { period: hours(0, 10), rank: 1, score: 5 }]
+}

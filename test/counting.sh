@@ -16,13 +16,16 @@ count() {
   mv tmp/main.calls "$2.calls"
 }
 
-# Prints how many more calls of the matching functions a call made than `nothing` did.
-total_added() {
+# Prints how many calls of the matching functions a run made.
+total() {
   awk -v functions="$2" '
-    $2 ~ functions { gsub(",", "", $1); total += (FILENAME == "nothing.calls" ? -$1 : $1) }
+    $2 ~ functions { gsub(",", "", $1); total += $1 }
     END { printf "%d\n", total }
-  ' nothing.calls "$1.calls"
+  ' "$1.calls"
 }
+
+# Prints how many more that is than `nothing` made.
+total_added() { echo $(($(total "$1" "$2") - $(total nothing "$2"))); }
 
 # Expects a call to add at most a percentage of the calls that another one does, in a story.
 expect_at_most() {
