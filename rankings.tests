@@ -1,3 +1,4 @@
+import random
 import sim
 import tasks
 
@@ -394,4 +395,53 @@ test "overridden changes order the newcomers, but not the keys that had already 
   chart.record(hour(3), [])
   expect chart.page_at(hour(each(0, 1, 3)), 0, 10).map(row => row.key) == ["bo", "ann", "cy"]
   expect chart.history("bo", hours(0, 10)) == [Stint { period: hours(0, 10), rank: 1, score: 5 }]
+}
+
+// Records just the differences between one hour of a ranking and the next.
+fn with_real_changes(chart: Ranking<Int>, ties: Ties, key_count: Int) -> Ranking<Int> {
+  var lean = Ranking<Int>.new(ties)
+  for now in chart.timeline.batch_times {
+    changed = List
+      .filled_by(key_count, key => key)
+      .filter(key => { chart.score_at(key, now) != chart.score_at(key, now - 1h) })
+
+    lean.record(now, changed.map(key => change_of(key, chart.score_at(key, now))))
+  }
+
+  lean
+}
+
+fn change_of(key: Int, score: Int?) -> Change<Int> {
+  if score is some(value) { :set(key, value) } else { :remove(key) }
+}
+
+fn random_change(edit rng: random.Rng, key_count: Int) -> Change<Int> {
+  change_of(rng.below(key_count), if rng.below(3) == 0 { none } else { rng.below(3) })
+}
+
+test "once there's a later batch, a ranking keeps only the changes that counted" (seed: u16) {
+  var rng = random.new(seed), now = 0
+  (ties, key_count) = (Ties.all[rng.below(4)], 1 + rng.below(30))
+  var chart = Ranking<Int>.new(ties)
+  for _ in 0..10 {
+    for _ in 0..=rng.below(6) {
+      chart.record(
+        hour(now),
+        List.filled_by(rng.below(12), _ => random_change(edit rng, key_count)),
+      )
+    }
+
+    from = rng.below(now + 2)
+    period = hours(min(from, now), from + rng.below(3))
+    match rng.below(6) {
+      0 => chart.take_back(hour(from))
+      1 => chart.correct([Correction { period, change: random_change(edit rng, key_count) }])
+      else => {}
+    }
+
+    // The later batch is sometimes taken back, so that the moment before it can get more.
+    chart.record(hour(now + 1), [])
+    expect kept(chart) == kept(with_real_changes(chart, ties, key_count))
+    if rng.below(3) == 0 { chart.take_back(hour(now + 1)) } else { now += 1 }
+  }
 }

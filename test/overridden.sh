@@ -5,6 +5,7 @@ set -eu
 . test/counting.sh
 
 cat > count/main.stet <<'END'
+import random
 import rankings { Change, Period, Ranking }
 import unix
 
@@ -37,10 +38,39 @@ fn stamped(is_lean: Bool) -> Ranking<Int> {
   chart
 }
 
+// Each hour has one real change, far from the top. Before it, random batches at the same moment
+// move or remove hundreds of keys and bring in others, and then one puts everything back.
+fn drawn(is_lean: Bool) -> Ranking<Int> {
+  var rng = random.new(1), chart = Ranking<Int>.new(:dense)
+  var scores = List.filled_by(1000, key => Change<Int>.set(key, key))
+  chart.record(hour(0), scores)
+  for n in 1..=300 {
+    var guests = List<Change<Int>>()
+    for _ in 0..if is_lean { 0 } else { 1 + rng.below(3) } {
+      chart.record(hour(n), List.filled_by(rng.below(250), _ => match rng.below(3) {
+        0 => Change<Int>.remove(rng.below(1000))
+        1 => Change<Int>.set(rng.below(1000), rng.below(2000))
+        else => {
+          guest = 1000 + rng.below(1_000_000)
+          guests.push(:remove(guest))
+          Change<Int>.set(guest, rng.below(2000))
+        }
+      }))
+    }
+
+    chart.record(hour(n), guests + scores)
+    scores[n] = :set(n, -n)
+    chart.record(hour(n), [scores[n]])
+  }
+
+  chart
+}
+
 fn tell(story: Str, is_lean: Bool) -> Ranking<Int> {
   var chart = match story {
     "replaced" => replaced(is_lean)
     "stamped" => stamped(is_lean)
+    "drawn" => drawn(is_lean)
     else => panic("no such story")
   }
 
@@ -80,7 +110,7 @@ expect_within() {
 
 calls_to_ask() { echo $(($(total "ask_$1" .) - $(total "$1" .))); }
 
-for story in replaced stamped; do
+for story in replaced stamped drawn; do
   for call in full lean ask_full ask_lean; do count "$story" "$call"; done
   expect_within "peak KB" "$(tmp/main "$story" full)" "$(tmp/main "$story" lean)" 'lean + 4000'
   expect_within "calls to ask" "$(calls_to_ask full)" "$(calls_to_ask lean)" 'lean * 11 / 10'
