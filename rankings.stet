@@ -3,7 +3,7 @@
 
 pub module
 
-part src/corrections, src/proofs/corrections, src/proofs/rankings
+part src/batches, src/corrections, src/proofs/corrections, src/proofs/rankings
 
 import ./src/history
 import ./src/overlaps { Layer }
@@ -116,16 +116,7 @@ pub fn Ranking.record(edit self, now: Moment, changes: [Change<K, S>]) fails Ref
   if @latest() is some(latest) and now < latest { fail :earlier_than(latest) }
   if changes.find_where(has_nan) is some(index) { fail :not_a_number(index) }
 
-  @timeline.advance_to(now)
-  spec batch_times = @timeline.batch_times
-  for done, change in changes {
-    invariant @timeline.batch_times == batch_times
-    invariant @latest() == now and @continues(old self, now)
-    invariant @has_scores_after(changes[..done], old self, now)
-    invariant @keys == keys_after(changes[..done], old self, now)
-
-    @apply(now, change)
-  }
+  @add_batch(now, changes)
 }
 
 // Removes every batch that's dated `from` or later, as if it had never been recorded.
@@ -466,43 +457,10 @@ fn Ranking.tenures(self, parts: [Period], top: Rank) -> List<Tenure<K>> {
   tenure.totals(@timeline, parts, top).map(((id, time)) => Tenure { key: @keys[id], time })
 }
 
-fn Ranking.apply(edit self, now: Moment, change: Change<K, S>) {
-  proved require @latest() == now and not has_nan(change)
-  claim @latest() == now and @continues(old self, now)
-  claim @timeline.batch_times == old @timeline.batch_times
-  claim if change is :set(key, score)
-      and (old self).is_newcomer(key, now)
-      and (old self).score_at(key, now) != score {
-    @keys == old @keys + [key]
-  } else {
-    @keys == old @keys
-  }
-
-  claim every key: K {
-    every time: Moment {
-      before = (old self).score_at(key, time)
-      @score_at(key, time) == if time >= now { change.outcome(key, before) } else { before }
-    }
-  }
-
-  match change {
-    :set(key, score) => if @score_at(key, now) != score {
-      // A newcomer starts afresh, so that a score which never takes effect can't win it a tie.
-      if not @has_arrived_before(key, now) {
-        @set_score(key, now, none)
-        @give_new_id(key)
-      }
-
-      @set_score(key, now, score)
-    }
-    :remove(key) => @set_score(key, now, none)
-  }
-}
-
 fn Ranking.has_arrived_before(self, key: K, now: Moment) -> Bool {
   claim result == not @is_newcomer(key, now)
 
-  @ids.get(key) is some(id) and arrival(@timeline.careers[id]) is some(time) and time < now
+  @ids.get(key) is some(id) and @timeline.has_arrived_before(id, now)
 }
 
 fn Ranking.set_score(edit self, key: K, now: Moment, score: S?) {

@@ -252,9 +252,3 @@ fn Ranking.in_turn(self, batch: [Rewrite<K, S>], now: Moment) -> List<Change<K, 
     })
     .map(rewrite => rewrite.change)
 }
-
-fn Change.key<K: Copy, S>(self) -> K {
-  match self {
-    :set(key, _) | :remove(key) => key
-  }
-}

@@ -79,6 +79,10 @@ pub fn Timeline.entry_at(self, id: Id, time: Moment) -> Entry<S>? { @careers[id]
 
 pub fn Timeline.score_at(self, id: Id, time: Moment) -> S? { @entry_at(id, time)?.score }
 
+pub fn Timeline.has_arrived_before(self, id: Id, now: Moment) -> Bool {
+  arrival(@careers[id]) is some(time) and time < now
+}
+
 // A key's entry at a moment. Unlike `entry_at`, this takes any id.
 pub spec fn Timeline.held(self, id: Int, time: Moment) -> Entry<S>? { entry_in(@careers, id, time) }
 
