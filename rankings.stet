@@ -116,6 +116,7 @@ pub fn Ranking.record(edit self, now: Moment, changes: [Change<K, S>]) fails Ref
   if @latest() is some(latest) and now < latest { fail :earlier_than(latest) }
   if changes.find_where(has_nan) is some(index) { fail :not_a_number(index) }
 
+  if @timeline.should_drop_overridden(now) { @drop_overridden() }
   @add_batch(now, changes)
 }
 
@@ -509,9 +510,12 @@ fn Ranking.drop_unused_ids(edit self) {
   @keys.truncate(kept)
 }
 
-fn Ranking.free_spare_room(edit self) {
+// Frees the room of so many changes that were taken back, unless that would copy a longer past.
+fn Ranking.free_room_of(edit self, count: Int) {
   claim identical(@keys, old @keys) and identical(@timeline, old @timeline)
   claim every key: K { @ids.get(key) == (old @ids).get(key) }
+
+  if @timeline.move_count() > count { return }
 
   @keys.shrink_to_fit()
   @ids.shrink_to_fit()

@@ -405,18 +405,20 @@ fn with_real_changes(chart: Ranking<Int>, ties: Ties, key_count: Int) -> Ranking
       .filled_by(key_count, key => key)
       .filter(key => { chart.score_at(key, now) != chart.score_at(key, now - 1h) })
 
-    lean.record(now, changed.map(key => change_of(key, chart.score_at(key, now))))
+    lean.record(now, changed.map(key => change_to(key, chart.score_at(key, now))))
   }
 
   lean
 }
 
-fn change_of(key: Int, score: Int?) -> Change<Int> {
-  if score is some(value) { :set(key, value) } else { :remove(key) }
+// A copy of a map has as large a hash table as the original, which may once have held more keys.
+fn trimmed(take chart: Ranking<Int>) -> Ranking<Int> {
+  chart.ids = Map.of_pairs(chart.ids.into_list())
+  chart
 }
 
 fn random_change(edit rng: random.Rng, key_count: Int) -> Change<Int> {
-  change_of(rng.below(key_count), if rng.below(3) == 0 { none } else { rng.below(3) })
+  change_to(rng.below(key_count), if rng.below(3) == 0 { none } else { rng.below(3) })
 }
 
 test "once there's a later batch, a ranking keeps only the changes that counted" (seed: u16) {
@@ -441,7 +443,22 @@ test "once there's a later batch, a ranking keeps only the changes that counted"
 
     // The later batch is sometimes taken back, so that the moment before it can get more.
     chart.record(hour(now + 1), [])
-    expect kept(chart) == kept(with_real_changes(chart, ties, key_count))
+    expect kept(trimmed(chart)) == kept(trimmed(with_real_changes(chart, ties, key_count)))
     if rng.below(3) == 0 { chart.take_back(hour(now + 1)) } else { now += 1 }
   }
+}
+
+test "keys that come and go at one moment leave no room behind" {
+  var chart = Ranking<Int>.new(:competition)
+  chart.record(hour(0), [:set(-1, 0)])
+
+  var lean = copy chart
+  chart.record(hour(1), List.filled_by(5000, key => Change<Int>.set(key, key)))
+  chart.record(hour(1), List.filled_by(5000, key => Change<Int>.remove(key)))
+  lean.record(hour(1), [])
+
+  // Kept room would spare it from growing its lists again.
+  expect bytes_for_each_batch(edit chart, n => :set(n, n))
+    >= bytes_for_each_batch(edit lean, n => :set(n, n))
+  expect kept(chart) == kept(lean)
 }

@@ -52,6 +52,26 @@ fn Ranking.apply(edit self, now: Moment, change: Change<K, S>) {
   @set_score(change.key(), now, change.score())
 }
 
+// Records the latest moment again, with just the changes that counted. Its order then shares all
+// that it can with the one before. This changes no answer, though it may renumber the newcomers.
+fn Ranking.drop_overridden(edit self) {
+  latest = @latest() else return
+  dropped = @timeline.overridden
+
+  // The newcomers go last, and keep their order.
+  changes = @timeline.changed_at(latest)
+    .sorted_by(id => if @timeline.has_arrived_before(id, latest) { -1 } else { id })
+    .map(id => change_to(@keys[id], @timeline.score_at(id, latest)))
+
+  @take_back(latest)
+  @free_room_of(dropped)
+  @add_batch(latest, changes)
+}
+
+fn change_to<K: Copy, S: Copy>(key: K, score: S?) -> Change<K, S> {
+  if score is some(value) { :set(key, value) } else { :remove(key) }
+}
+
 fn Change.key(self) -> read K {
   match self {
     :set(key, _) | :remove(key) => key

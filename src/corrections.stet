@@ -75,10 +75,8 @@ fn Ranking.rewrite_at(
   patch = patches.get(mark.key)
   change = if patch is some(found) and found.counted.at(mark.time) is some(index) {
     corrections[index].change
-  } else if @score_at(mark.key, mark.time) is some(score) {
-    Change<K, S>.set(mark.key, score)
   } else {
-    Change<K, S>.remove(mark.key)
+    change_to(mark.key, @score_at(mark.key, mark.time))
   }
 
   // The keys that had already appeared keep their order, and the others follow in the list's.
@@ -186,9 +184,7 @@ fn Ranking.rewrite_from(edit self, start: Moment, moments: [Moment], rewrites: [
     cut_leaves_score(old self, self, start, key, time)
   }
 
-  // The corrected past may be far smaller. A long past isn't copied to free the room of a short
-  // one.
-  if @timeline.move_count() <= rewrites.size + moments.size { @free_spare_room() }
+  @free_room_of(rewrites.size + moments.size)  // The corrected past may be far smaller.
   @replay(moments, rewrites)
 }
 
@@ -212,7 +208,7 @@ fn Ranking.replay(edit self, moments: [Moment], rewrites: [Rewrite<K, S>]) {
     prove next <= end and every rewrite in rewrites[next..end] { rewrite.time == now }
     changes = @in_turn(rewrites[next..end], now)
     spec before = self
-    @record(now, changes) catch _ { panic("the moments are in order, and no score is a NaN") }
+    @add_batch(now, changes)
 
     proof continuing_agrees(self, before, now)
     prove every key: K {

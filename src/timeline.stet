@@ -26,6 +26,8 @@ pub type Timeline<S: Owned + Copy + Ordered> {
   moves: List<Move<S>> = [],
   // The moment of each batch, oldest first. One that changed nothing has no version or move.
   pub readonly batch_times: List<Moment> = [],
+  // How many more moves the latest moment has than it needs, which is one for each changed entry.
+  pub readonly overridden: Size = 0,
 }
   // At every moment, the standings have the entries that were in force, and no others.
   claim every time: Moment {
@@ -146,6 +148,27 @@ pub fn Timeline.movers_from(self, from: Moment) -> List<(Moment, Id)> {
   )
 }
 
+// Returns the ids whose entries changed at the latest moment, in the order of their last moves.
+pub fn Timeline.changed_at(self, latest: Moment) -> List<Id> {
+  var ids = Set<Id>()
+  for move in reverse @moves[@count_moves_before(latest)..] {
+    id = move.id() else panic("a move adds or removes an entry")
+    if @entry_at(id, latest) != @careers[id].just_before(latest) { ids.add(id) }
+  }
+
+  ids.keys().reversed()
+}
+
+// Whether the latest moment's overridden moves should go before a batch at `now`. That means
+// recording the needed ones again, so a batch at the same moment waits until those are far fewer.
+pub fn Timeline.should_drop_overridden(self, now: Moment) -> Bool {
+  if @overridden == 0 { return false }
+  if @latest() != now { return true }
+
+  needed = @moves.size - @count_moves_before(now) - @overridden
+  @overridden > 100 + 8 * needed
+}
+
 pub fn Timeline.batch_times_from(self, from: Moment) -> [Moment] {
   claim every time: Moment {
     result.has(time) == (from <= time and @batch_times.has(time))
@@ -262,6 +285,12 @@ pub fn Timeline.set_score(edit self, id: Id, now: Moment, score: S?) {
   previous = @entry_at(id, now)
   if entry == previous { return }
 
+  // This overrides the key's last move at this moment, and isn't needed either if it undoes that.
+  earlier = @careers[id].just_before(now)
+  if previous != earlier {
+    @overridden += if entry == earlier { 2 } else { 1 }
+  }
+
   var standings = copy @standings_at(now)
   if previous is some(leaving) { standings.remove(leaving) }
   if entry is some(arriving) { standings.add(arriving) }
@@ -293,6 +322,7 @@ pub fn Timeline.take_back(edit self, from: Moment) {
   }
 
   kept = @count_moves_before(from)
+  if kept < @moves.size { @overridden = 0 }
   cut_careers(edit @careers, @moves, kept, from)
   @moves.truncate(kept)
   @versions.take_back(from)
