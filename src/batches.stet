@@ -9,7 +9,8 @@ data Turn { index: Size, id: Id? }
 fn Ranking.add_batch(edit self, now: Moment, changes: [Change<K, S>]) {
   @timeline.advance_to(now)
   turns = @turns_in(changes, now)
-  for index in @deciding(turns, changes, now) { @apply(now, changes[index]) }
+  var least_id = @first_reusable_id(turns, now)
+  for index in @deciding(turns, changes, now) { @apply(now, changes[index], edit least_id) }
 }
 
 // Returns the turn of each key, unless its changes only repeat the score that it has.
@@ -42,11 +43,26 @@ fn Ranking.deciding(self, turns: Map<K, Turn>, changes: [Change<K, S>], now: Mom
     .sorted()
 }
 
-fn Ranking.apply(edit self, now: Moment, change: Change<K, S>) {
-  // A newcomer starts afresh, so that a score which never takes effect can't win it a tie.
+// Returns an id from which all are held by newcomers that have a turn.
+fn Ranking.first_reusable_id(self, turns: Map<K, Turn>, now: Moment) -> Id {
+  for id, key in reverse @keys {
+    if arrival(@timeline.careers[id]) != now or not turns.has(key) { return id + 1 }
+  }
+
+  0
+}
+
+// A newcomer goes after the others, so that a score which never takes effect can't win it a tie.
+// That takes a new id, unless the one that it holds is at least `least_id`.
+fn Ranking.apply(edit self, now: Moment, change: Change<K, S>, edit least_id: Id) {
   if change is :set(key, _) and not @has_arrived_before(key, now) {
-    @set_score(key, now, none)
-    @give_new_id(key)
+    if @ids.get(key) is some(id) and id >= least_id {
+      least_id = id + 1
+    } else {
+      @set_score(key, now, none)
+      @give_new_id(key)
+      least_id = @keys.size
+    }
   }
 
   @set_score(change.key(), now, change.score())

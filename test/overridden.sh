@@ -13,14 +13,14 @@ fn hour(n: Int) -> Moment { Moment.epoch() + n * 1h }
 
 // Each batch removes all 2,000 keys and sets them again, and changes one score that's far from the
 // top. The lean story leaves out the removals.
-fn replaced(is_lean: Bool) -> Ranking<Int> {
+fn replaced(is_lean: Bool, gap: Duration) -> Ranking<Int> {
   var chart = Ranking<Int>.new(:competition)
   var scores = List.filled_by(2000, key => Change<Int>.set(key, key))
   removals = List.filled_by(if is_lean { 0 } else { 2000 }, key => Change<Int>.remove(key))
   chart.record(hour(0), scores)
   for n in 1..=200 {
     scores[n] = :set(n, -n)
-    chart.record(hour(n), removals + scores)
+    chart.record(hour(0) + n * gap, removals + scores)
   }
 
   chart
@@ -68,7 +68,8 @@ fn drawn(is_lean: Bool) -> Ranking<Int> {
 
 fn tell(story: Str, is_lean: Bool) -> Ranking<Int> {
   var chart = match story {
-    "replaced" => replaced(is_lean)
+    "replaced" => replaced(is_lean, gap: 1h)
+    "replaced_at_once" => replaced(is_lean, gap: 0s)
     "stamped" => stamped(is_lean)
     "drawn" => drawn(is_lean)
     else => panic("no such story")
@@ -110,13 +111,13 @@ expect_within() {
 
 calls_to_ask() { echo $(($(total "ask_$1" .) - $(total "$1" .))); }
 
-for story in replaced stamped drawn; do
+for story in replaced replaced_at_once stamped drawn; do
   for call in full lean ask_full ask_lean; do count "$story" "$call"; done
   expect_within "peak KB" "$(tmp/main "$story" full)" "$(tmp/main "$story" lean)" 'lean + 4000'
   expect_within "calls to ask" "$(calls_to_ask full)" "$(calls_to_ask lean)" 'lean * 11 / 10'
-  if [ "$story" = replaced ]; then
+  case $story in replaced*)
     expect_within "calls to record" "$(total full .)" "$(total lean .)" 'lean * 4'
-  fi
+  esac
 done
 
 exit "$failed"
