@@ -145,3 +145,20 @@ test "a top below 1 panics, even if no period is listed" {
   expect tasks.isolated(() => load.mostly_in_top_during([], top)) fails tasks.StopReport { .. }
   expect tasks.isolated(() => load.always_in_top_during([], top)) fails tasks.StopReport { .. }
 }
+
+// test/ties.sh counts the work that these questions take.
+test "a huge tie is credited for each listed period in which it was in the top" {
+  var load = Ranking<Int>.new(:competition)
+  load.record(hour(0), List.filled_by(10_000, i => Change<Int>.set(i + 1, (i + 1) * Int(i < 9))))
+  for n in 1..1000 {
+    load.record(hour(n), [:set(1, 10 + n), :set(10, Int(n == 100)), :set(11, 0)])
+    if n == 200 { load.record(hour(n) + 30m, [:set(11, 1)]) }
+  }
+
+  listed = List.filled_by(1000, n => Period { from: hour(n), until: hour(n) + 20m })
+  tenures =
+    List.filled_by(10_000, i => Tenure { key: i + 1, time: if i < 10 { 20_000m } else { 19_980m } })
+  expect load.always_in_top_during(listed) == List.filled_by(10, i => i + 1)
+  expect load.mostly_in_top_during(listed) == tenures
+  expect load.ever_in_top_during(listed) == tenures
+}
