@@ -82,26 +82,52 @@ pub fn totals<S: Owned + Copy + Ordered>(
     }
   }
 
-  // Each period gets a meter of its own, since one for them all would read the moves in between.
-  var times = Map<Id, Duration>()
-  for done, period in periods {
-    invariant every id: Id {
-      credited(times, id) == total_micros(timeline, id, periods[..done], top)
+  // A meter visits the whole top once, and every move from its first span to its last. So periods
+  // share one where that's less work. They wait for it in runs, by the size of their tops, so that
+  // a period with a small top neither interrupts the run of a huge tie nor is slowed by it.
+  var times = Map<Id, Duration>(), runs = Map<Int, List<Span<S>>>()
+  for period in periods {
+    spans = cutoff_spans(timeline, period, top)
+    size = spans.max_by(span => span.size)?.size else continue
+    edit run = runs.get_or_insert(size.bit_width(), [])
+    if not is_worth_joining(timeline, run, spans, size) {
+      add_up(edit times, timeline, run)
+      run.clear()
     }
 
-    invariant every id: Id {
-      0 <= credited(times, id) <= if done == 0 { 0 } else { micros_before(periods[done - 1].until) }
-    }
-
-    add_up(edit times, timeline, cutoff_spans(timeline, period, top))
+    run.append(spans)
   }
+
+  for _, run in runs { add_up(edit times, timeline, run) }
 
   times.retain((_, time) => time > 0s)
   times.map((id, time) => (id, time)).sorted_by(((id, time)) => (-time, id))
 }
 
-// A period in which the top didn't change, and the last entry that was in it.
-data Span<S: Owned + Copy + Ordered> { period: Period, cutoff: Entry<S> }
+// A period in which the top didn't change, the last entry that was in it, and how many there were.
+data Span<S: Owned + Copy + Ordered> { period: Period, cutoff: Entry<S>, size: Size }
+
+// A top of this size takes about as long to visit as the moves do to count.
+const small_top = 32
+
+// At worst, crediting a move takes about as long as visiting this many entries of the top.
+const entries_per_move = 4
+
+// Whether following the moves from a run to the end of a period's spans is quicker than visiting
+// that period's top, of `size` entries. Those inside the period count too, since the run's lower
+// cutoffs may make them slower to credit.
+fn is_worth_joining<S: Owned + Copy + Ordered>(
+  timeline: Timeline<S>,
+  run: [Span<S>],
+  spans: [Span<S>],
+  size: Size,
+) -> Bool {
+  if size <= small_top { return false }
+
+  earlier = run.last()?.period.from else return false
+  later = spans.last()?.period.from else return false
+  timeline.moves_between(earlier, later).size <= size / entries_per_move
+}
 
 // Splits a period into spans, and leaves out those when the top was empty.
 fn cutoff_spans<S: Owned + Copy + Ordered>(
@@ -139,7 +165,7 @@ fn cutoff_spans<S: Owned + Copy + Ordered>(
 
     proof equal_entries_rank_alike(standings)
     if edge > 0 {
-      span = Span { period: steady, cutoff: standings.entries.item_at(edge - 1) }
+      span = Span { period: steady, cutoff: standings.entries.item_at(edge - 1), size: edge }
       prove every id: Id {
         span.admits(timeline, id) == timeline.is_in_top(id, rest.from, top)
       }
