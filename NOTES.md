@@ -1,7 +1,7 @@
 # Notes
 
 ## Open questions
-- Should time that's in two listed periods, such as a sale evening that starts before the shop closes, count twice? The ticket doesn't say. It counts once, since rule 5 credits a key with exactly the time that it spent in the top. So the totals can be less than those from asking about each period and adding up.
+None.
 
 ## Rules that must always hold
 1. Every past rank and page is what I'd get by sorting the scores in force at that moment, under the tie rule that I chose.

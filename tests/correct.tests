@@ -231,3 +231,29 @@ test "correcting the latest batch copies neither a long past nor the other keys"
   ]
   expect 0 < sim.bytes_allocated(() => chart.correct(corrections)) < 10_000
 }
+
+test "a ban whose end was taken back lasts until the key's score is recorded" {
+  var chart = Ranking<Text>.new(:competition)
+  chart.record(hour(0), [:set("ann", 5), :set("bo", 3)])
+  chart.record(hour(10), [:set("bo", 4)])
+  chart.record(hour(366), [:set("bo", 9)])
+  chart.correct([during(0, 30, :remove("ann"))])
+  chart.take_back(hour(11))
+  expect chart.latest() == hour(10) and chart.score_at("ann", hour(40)) is none
+
+  chart.record(hour(30), [:set("ann", 5)])
+  expect chart.history("ann", hours(0, 50)) == [stint(30, 50, 1, 5)]
+}
+
+test "a correction's end keeps real batches refused until it's taken back too" {
+  var chart = Ranking<Text>.new(:competition)
+  chart.record(hour(0), [:set("ann", 5), :set("bo", 3)])
+  chart.record(hour(366), [:set("bo", 9)])
+  chart.correct([during(0, 300, :set("ann", 2))])
+  chart.take_back(hour(366))
+  expect chart.record(hour(2), [:set("cy", 1)]) fails :earlier_than(hour(300))
+
+  chart.take_back(hour(1))
+  chart.record(hour(2), [:set("cy", 1)])
+  expect page(chart, hour(400)) == "1 bo 3, 2 ann 2, 3 cy 1"
+}
