@@ -45,7 +45,14 @@ pub fn undo_misdated_batch(edit ranking: Ranking<Text>, wrong: Moment, changes: 
   }
 
   ranking.record(wrong, changes) catch _ {}
+  prove every key: Text {
+    every time: Moment {
+      wrong <= time or ranking.score_at(key, time) == (old ranking).score_at(key, time)
+    }
+  }
+
   ranking.take_back(wrong)
+  prove ranking.latest() == (old ranking).latest()
 }
 
 // A correction leaves alone the other keys' scores, its own key's outside its period, and every

@@ -3,7 +3,7 @@
 
 pub module
 
-part src/batches, src/corrections, src/proofs/corrections, src/proofs/rankings
+part src/batches, src/corrections, src/proofs/batches, src/proofs/corrections, src/proofs/rankings
 
 import ./src/history
 import ./src/overlaps { Layer }
@@ -100,14 +100,17 @@ pub fn Ranking.record(edit self, now: Moment, changes: [Change<K, S>]) fails Ref
   claim if (old self).latest() is some(latest) and now < latest { fails :earlier_than(latest) }
   claim if fails { identical(self, old self) } else { @latest() == now }
   claim if succeeds { @has_scores_after(changes, old self, now) }
-  claim if succeeds { @keys == keys_after(changes, old self, now) }
+  claim if succeeds { @has_seniority_after(changes, old self, now) }
   claim if succeeds {
     every time: Moment {
       @has_batch_at(time) == (time == now or (old self).has_batch_at(time))
     }
   }
 
-  claim @continues(old self, now)
+  claim every time: Moment {
+    @has_rules_of(old self, time) and (now <= time or @lists_alike(old self, time))
+  }
+
   claim terminates
 
   // `joined` adds up a tree's size, which could only overflow with more keys than fit in memory.
@@ -117,7 +120,13 @@ pub fn Ranking.record(edit self, now: Moment, changes: [Change<K, S>]) fails Ref
   if changes.find_where(has_nan) is some(index) { fail :not_a_number(index) }
 
   if @timeline.should_drop_overridden(now) { @drop_overridden() }
+  spec before = self
   @add_batch(now, changes)
+
+  proof renumbering_keeps_outcome(old self, before, self, changes, now)
+  prove every time: Moment { now <= time or @lists_alike(old self, time) } by {
+    if time < now { same_past_lists_alike(self, old self, time) }
+  }
 }
 
 // Removes every batch that's dated `from` or later, as if it had never been recorded.
@@ -466,8 +475,11 @@ fn Ranking.has_arrived_before(self, key: K, now: Moment) -> Bool {
 
 fn Ranking.set_score(edit self, key: K, now: Moment, score: S?) {
   proved require @latest() == now and score == score
-  proved require score is none or not @is_newcomer(key, now) or @ids.get(key) == @keys.size - 1
+  proved require score is none
+    or not @is_newcomer(key, now)
+    or (@ids.get(key) is some(id) and @are_new_from(id, now))
   claim @latest() == now and @continues(old self, now) and @keys == old @keys
+  claim identical(@ids, old @ids)
   claim @timeline.batch_times == old @timeline.batch_times
   claim every other: K {
     every time: Moment {
@@ -485,6 +497,7 @@ fn Ranking.set_score(edit self, key: K, now: Moment, score: S?) {
 fn Ranking.give_new_id(edit self, key: K) {
   proved require every time: Moment { @score_at(key, time) is none }
   claim @keys == old @keys + [key] and @ids.get(key) == @keys.size - 1
+  claim every other: K { other == key or @ids.get(other) == (old @ids).get(other) }
   claim @latest() == (old self).latest() and every now: Moment { @continues(old self, now) }
   claim @timeline.batch_times == old @timeline.batch_times
   claim every other: K {
@@ -557,19 +570,66 @@ spec fn Change.outcome<K: Key, S: Copy>(self, key: K, before: S?) -> S? {
   }
 }
 
-// The keys by id, which settles a tie that nothing else does. A newcomer goes to the end whenever
-// its score changes.
-spec fn keys_after<K: Key + Owned + Copy, S: Owned + Copy + Ordered>(
+// Whether the keys that have had a score are in the order that some changes to an earlier ranking
+// left them in. That order settles a tie that nothing else does.
+spec fn Ranking.has_seniority_after(
+  self,
   changes: [Change<K, S>],
   earlier: Ranking<K, S>,
   now: Moment,
-) -> [K] {
-  last = changes.last() else return earlier.keys
+) -> Bool {
+  every key: K {
+    every other: K {
+      if @has_scored(key) and @has_scored(other) {
+        @scored_before(key, other)
+          == (earlier.place_after(changes, now, key) < earlier.place_after(changes, now, other))
+      }
+    }
+  }
+}
+
+// A newcomer goes to the end whenever its score changes, and any other key keeps its place.
+spec fn Ranking.place_after(self, changes: [Change<K, S>], now: Moment, key: K) -> Int {
+  if @is_newcomer(key, now) and turn_of(changes, key, @score_at(key, now)) is some(turn) {
+    @keys.size + turn
+  } else {
+    @ids.get(key) else -1
+  }
+}
+
+// The index of the last change that alters a key's score, given the one that it had before them.
+spec fn turn_of<K: Key + Owned + Copy, S: Owned + Copy + Ordered>(
+  changes: [Change<K, S>],
+  key: K,
+  before: S?,
+) -> Int? {
+  claim if result is some(turn) { 0 <= turn < changes.size and changes[turn].key() == key }
+
+  last = changes.last() else return none
   rest = changes[..changes.size - 1]
-  keys = keys_after(rest, earlier, now)
-  :set(key, score) = last else return keys
-  is_repeat = score_after(rest, key, earlier.score_at(key, now)) == score
-  if earlier.is_newcomer(key, now) and not is_repeat { keys + [key] } else { keys }
+  if last.key() == key and last.score() != score_after(rest, key, before) { return rest.size }
+  turn_of(rest, key, before)
+}
+
+spec fn Ranking.has_scored(self, key: K) -> Bool {
+  any time: Moment { @score_at(key, time) is not none }
+}
+
+// Whether two rankings list the same keys in the same order at a moment, with the same scores and
+// ranks. Their ids may differ.
+spec fn Ranking.lists_alike(self, other: Ranking<K, S>, time: Moment) -> Bool {
+  @size_at(time) == other.size_at(time)
+    and (every position in 0..@size_at(time) {
+      @key_at(time, position) == other.key_at(time, position)
+    })
+    and every key: K {
+      @score_at(key, time) == other.score_at(key, time)
+        and @counted_rank(key, time) == other.counted_rank(key, time)
+    }
+}
+
+spec fn Ranking.key_at(self, time: Moment, position: Int) -> K? {
+  @keys.get((try @timeline.standings_at(time).entries.items().get(position)).id)
 }
 
 // A key's score at a moment, which the last correction that covers it decides if there is one.

@@ -7,17 +7,59 @@ data Turn { index: Size, id: Id? }
 
 // Applies just the changes that decide something, in the order in which they're listed.
 fn Ranking.add_batch(edit self, now: Moment, changes: [Change<K, S>]) {
-  @timeline.advance_to(now)
+  proved require timeline.is_open(@latest(), now) and not changes.any(has_nan)
+  claim @latest() == now and @continues(old self, now)
+  claim @has_scores_after(changes, old self, now) and @has_seniority_after(changes, old self, now)
+  claim every time: Moment {
+    @has_batch_at(time) == (time == now or (old self).has_batch_at(time))
+  }
+
   turns = @turns_in(changes, now)
-  var least_id = @first_reusable_id(turns, now)
-  for index in @deciding(turns, changes, now) { @apply(now, changes[index], edit least_id) }
+  indexes = @deciding(turns, changes, now)
+  first_id = @first_reusable_id(turns, now)
+  @timeline.advance_to(now)
+
+  spec batch_times = @timeline.batch_times
+  var least_id = first_id
+  for done, index in indexes {
+    invariant @timeline.batch_times == batch_times
+    invariant @latest() == now and @continues(old self, now)
+    invariant first_id <= least_id <= @keys.size and @are_new_from(least_id, now)
+    invariant @has_scores_of(indexes[..done], changes, old self, now)
+    invariant @has_ids_of(indexes[..done], changes, old self, now, first_id, least_id)
+
+    spec before = self
+    spec least_before = least_id
+    @apply(now, changes[index], edit least_id)
+    proof ids_follow_change(
+      old self,
+      before,
+      self,
+      changes,
+      indexes,
+      done,
+      now,
+      first_id,
+      least_before,
+      least_id,
+    )
+  }
+
+  proof deciding_gives_scores(old self, self, changes, indexes, now)
+  proof deciding_gives_seniority(old self, self, changes, indexes, now, first_id, least_id)
 }
 
 // Returns the turn of each key, unless its changes only repeat the score that it has.
 fn Ranking.turns_in(self, changes: [Change<K, S>], now: Moment) -> Map<K, Turn> {
+  proved require not changes.any(has_nan)
+  claim @are_turns(result, changes, now)
+  claim never panics
+
   var turns = Map<K, Turn>()
   turns.reserve(changes.size / 2)  // A batch that replaces the whole chart names each key twice.
   for index, change in changes {
+    invariant @are_turns(turns, changes[..index], now)
+
     if edit turns.get(change.key()) is some(turn) {
       if changes[turn.index].score() != change.score() { turn.index = index }
     } else {
@@ -30,22 +72,50 @@ fn Ranking.turns_in(self, changes: [Change<K, S>], now: Moment) -> Map<K, Turn> 
   turns
 }
 
-// Returns the turns' indexes in order, apart from those that only restore a key's score. A
-// newcomer's turn always counts, since it decides the key's place among the others.
+// Returns the turns' indexes in order, apart from those that only restore a key's score.
 fn Ranking.deciding(self, turns: Map<K, Turn>, changes: [Change<K, S>], now: Moment) -> List<Size> {
-  turns
-    .filter_map((_, turn) => {
-      is_restored = turn.id is some(id)
-        and @timeline.score_at(id, now) == changes[turn.index].score()
-        and @timeline.has_arrived_before(id, now)
-      if is_restored { none } else { some(turn.index) }
-    })
-    .sorted()
+  proved require @are_turns(turns, changes, now)
+  claim @are_deciding(result, changes, now)
+  claim never panics
+
+  var indexes = List<Size>()
+  for key, turn in turns {
+    invariant indexes.all_distinct(index => index) and every index in indexes {
+      index < changes.size
+        and turns.get(changes[index].key())?.index == index
+        and not _rest.has(changes[index].key())
+    }
+
+    invariant every other, done in turns {
+      _rest.has(other) or indexes.has(done.index) or @only_restores(done, changes, now)
+    }
+
+    prove turn.id == @ids.get(key)
+      and turn.index < changes.size
+      and changes[turn.index].key() == key
+    if not @only_restores(turn, changes, now) { indexes.push(turn.index) }
+  }
+
+  indexes.sort()
+  proof turns_are_deciding(self, turns, indexes, changes, now)
+  indexes
+}
+
+// A newcomer's turn always does more, since it decides the key's place among the others.
+fn Ranking.only_restores(self, turn: Turn, changes: [Change<K, S>], now: Moment) -> Bool {
+  turn.id is some(id)
+    and @timeline.score_at(id, now) == changes[turn.index].score()
+    and @timeline.has_arrived_before(id, now)
 }
 
 // Returns an id from which all are held by newcomers that have a turn.
 fn Ranking.first_reusable_id(self, turns: Map<K, Turn>, now: Moment) -> Id {
+  claim result <= @keys.size and @are_new_from(result, now)
+  claim every id in result..@keys.size { turns.has(@keys[id]) }
+
   for id, key in reverse @keys {
+    invariant @are_new_from(id, now) and every later in id..@keys.size { turns.has(@keys[later]) }
+
     if arrival(@timeline.careers[id]) != now or not turns.has(key) { return id + 1 }
   }
 
@@ -55,6 +125,19 @@ fn Ranking.first_reusable_id(self, turns: Map<K, Turn>, now: Moment) -> Id {
 // A newcomer goes after the others, so that a score which never takes effect can't win it a tie.
 // That takes a new id, unless the one that it holds is at least `least_id`.
 fn Ranking.apply(edit self, now: Moment, change: Change<K, S>, edit least_id: Id) {
+  proved require @latest() == now and not has_nan(change)
+  proved require least_id <= @keys.size and @are_new_from(least_id, now)
+  claim @latest() == now and @continues(old self, now)
+  claim @timeline.batch_times == old @timeline.batch_times
+  claim least_id <= @keys.size and @are_new_from(least_id, now)
+  claim @has_ids_after(change, old self, now, old least_id, least_id)
+  claim every key: K {
+    every time: Moment {
+      before = (old self).score_at(key, time)
+      @score_at(key, time) == if time >= now { change.outcome(key, before) } else { before }
+    }
+  }
+
   if change is :set(key, _) and not @has_arrived_before(key, now) {
     if @ids.get(key) is some(id) and id >= least_id {
       least_id = id + 1
@@ -71,17 +154,41 @@ fn Ranking.apply(edit self, now: Moment, change: Change<K, S>, edit least_id: Id
 // Records the latest moment again, with just the changes that counted. Its order then shares all
 // that it can with the one before. This changes no answer, though it may renumber the newcomers.
 fn Ranking.drop_overridden(edit self) {
-  latest = @latest() else return
-  dropped = @timeline.overridden
+  claim @is_renumbering_of(old self)
 
-  // The newcomers go last, and keep their order.
-  changes = @timeline.changed_at(latest)
-    .sorted_by(id => if @timeline.has_arrived_before(id, latest) { -1 } else { id })
-    .map(id => change_to(@keys[id], @timeline.score_at(id, latest)))
+  latest = @latest() else return
+  changes = @real_changes(latest)
+  dropped = @timeline.overridden
 
   @take_back(latest)
   @free_room_of(dropped)
+  spec cut = self
+  prove every key: K {
+    every time: Moment {
+      @score_at(key, time) == (old self).score_left(latest, key, time)
+    }
+  } by {
+    cut_leaves_score(old self, self, latest, key, time)
+  }
+
   @add_batch(latest, changes)
+
+  proof real_changes_give_scores(old self, cut, self, changes, latest)
+  proof real_changes_give_seniority(old self, cut, self, changes, latest)
+}
+
+// Returns a change for each key whose score changed at the latest moment. The newcomers go last,
+// and keep their order.
+fn Ranking.real_changes(self, latest: Moment) -> List<Change<K, S>> {
+  claim @are_real_changes(result, latest)
+  claim never panics
+
+  ids = @timeline.changed_at(latest)
+    .sorted_by(id => if @timeline.has_arrived_before(id, latest) { -1 } else { id })
+  prove every id in ids { id < @keys.size and @timeline.has_changed_at(id, latest) }
+  changes = ids.map(id => change_to(@keys[id], @timeline.score_at(id, latest)))
+  proof changed_ids_give_real_changes(self, ids, changes, latest)
+  changes
 }
 
 fn change_to<K: Copy, S: Copy>(key: K, score: S?) -> Change<K, S> {

@@ -86,7 +86,19 @@ pub fn totals<S: Owned + Copy + Ordered>(
   // share one where that's less work. They wait for it in runs, by the size of their tops, so that
   // a period with a small top neither interrupts the run of a huge tie nor is slowed by it.
   var times = Map<Id, Duration>(), runs = Map<Int, List<Span<S>>>()
-  for period in periods {
+  for done, period in periods {
+    invariant every _, run in runs {
+      are_in_order(run)
+        and every span in run { done > 0 and span.period.until <= periods[done - 1].until }
+    }
+
+    invariant every id: Id {
+      credited(times, id) >= 0
+        and credited(times, id) + micros_waiting(runs.entry_list(), timeline, id)
+          == total_micros(timeline, id, periods[..done], top)
+          <= if done == 0 { 0 } else { micros_before(periods[done - 1].until) }
+    }
+
     spans = cutoff_spans(timeline, period, top)
     size = spans.max_by(span => span.size)?.size else continue
     edit run = runs.get_or_insert(size.bit_width(), [])
@@ -98,7 +110,15 @@ pub fn totals<S: Owned + Copy + Ordered>(
     run.append(spans)
   }
 
-  for _, run in runs { add_up(edit times, timeline, run) }
+  for _, run in runs {
+    invariant every id: Id {
+      credited(times, id) >= 0
+        and credited(times, id) + micros_waiting(_rest.entry_list(), timeline, id)
+          == total_micros(timeline, id, periods, top)
+    }
+
+    add_up(edit times, timeline, run)
+  }
 
   times.retain((_, time) => time > 0s)
   times.map((id, time) => (id, time)).sorted_by(((id, time)) => (-time, id))
@@ -122,6 +142,8 @@ fn is_worth_joining<S: Owned + Copy + Ordered>(
   spans: [Span<S>],
   size: Size,
 ) -> Bool {
+  proved require are_in_order(run + spans)
+
   if size <= small_top { return false }
 
   earlier = run.last()?.period.from else return false
@@ -135,7 +157,10 @@ fn cutoff_spans<S: Owned + Copy + Ordered>(
   period: Period,
   top: Rank,
 ) -> List<Span<S>> {
-  claim are_in_order(result) and every span in result { period.from <= span.period.from }
+  claim are_in_order(result) and every span in result {
+    period.from <= span.period.from and span.period.until <= period.until
+  }
+
   claim every id: Id {
     micros_admitted(result, timeline, id)
       == timeline.micros_in_top(id, period.from, period.until, top)
@@ -191,7 +216,7 @@ fn add_up<S: Owned + Copy + Ordered>(
 ) {
   proved require are_in_order(spans)
   proved require every id: Id {
-    every span in spans { 0 <= credited(times, id) <= micros_before(span.period.from) }
+    0 <= credited(times, id) <= longest_micros - micros_admitted(spans, timeline, id)
   }
 
   claim every id: Id {

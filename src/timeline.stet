@@ -61,6 +61,7 @@ pub type Timeline<S: Owned + Copy + Ordered> {
   // Replaying the moves up to a moment gives each key the entry that it had then.
   claim every id: Id { is_chain(@moves, id, none) }
   claim replay_to(@moves, @careers)
+  claim @overridden <= 2 * @moves.size
   // The moves lead to every career that a batch changed, so taking it back can skip the others.
   claim account_for_steps(@moves, @careers) and come_from_batches(@moves, @versions, @batch_times)
 
@@ -148,15 +149,33 @@ pub fn Timeline.movers_from(self, from: Moment) -> List<(Moment, Id)> {
   )
 }
 
-// Returns the ids whose entries changed at the latest moment, in the order of their last moves.
+// Returns the ids whose scores changed at the latest moment, in the order of their last moves.
 pub fn Timeline.changed_at(self, latest: Moment) -> List<Id> {
+  claim result.all_distinct(id => id) and every id in result { id < @careers.size }
+  claim every id: Id {
+    result.has(id) == (id < @careers.size and @has_changed_at(id, latest))
+  }
+
+  claim never panics
+
+  movers = @movers_from(latest)
   var ids = Set<Id>()
-  for move in reverse @moves[@count_moves_before(latest)..] {
-    id = move.id() else panic("a move adds or removes an entry")
-    if @entry_at(id, latest) != @careers[id].just_before(latest) { ids.add(id) }
+  for left, (_, id) in reverse movers {
+    invariant every other: Id {
+      ids.has(other)
+        == ((any (_, moved) in movers[left..] { moved == other })
+          and @has_changed_at(other, latest))
+    }
+
+    prove id < @careers.size
+    if @has_changed_at(id, latest) { ids.add(id) }
   }
 
   ids.keys().reversed()
+}
+
+pub fn Timeline.has_changed_at(self, id: Id, time: Moment) -> Bool {
+  @score_at(id, time) != @careers[id].just_before(time)?.score
 }
 
 // Whether the latest moment's overridden moves should go before a batch at `now`. That means
@@ -285,12 +304,6 @@ pub fn Timeline.set_score(edit self, id: Id, now: Moment, score: S?) {
   previous = @entry_at(id, now)
   if entry == previous { return }
 
-  // This overrides the key's last move at this moment, and isn't needed either if it undoes that.
-  earlier = @careers[id].just_before(now)
-  if previous != earlier {
-    @overridden += if entry == earlier { 2 } else { 1 }
-  }
-
   var standings = copy @standings_at(now)
   if previous is some(leaving) { standings.remove(leaving) }
   if entry is some(arriving) { standings.add(arriving) }
@@ -300,6 +313,12 @@ pub fn Timeline.set_score(edit self, id: Id, now: Moment, score: S?) {
   @moves.push(Move { time: now, removed: previous, added: entry, disturbed })
   @versions.set(now, standings)
   @careers[id].set(now, entry)
+
+  // This overrides the key's last move at this moment, and isn't needed either if it undoes that.
+  earlier = @careers[id].just_before(now)
+  if previous != earlier {
+    @overridden += if entry == earlier { 2 } else { 1 }
+  }
 
   // The prover can't find this from scratch, as an importer's release would have to.
   proof replay_follows_move(old @moves, @moves[@moves.size - 1], old @careers, @careers, id)

@@ -83,3 +83,50 @@ proof fn count_is_boundary<T: Exact>(items: [T], passes: fn(T) -> Bool) {
 
   if items.size > 0 { count_is_boundary(items[..items.size - 1], passes) }
 }
+
+// A rank only depends on a position, and on the list's scores.
+pub proof fn same_scores_rank_alike<S: Owned + Copy + Ordered>(a: Standings<S>, b: Standings<S>) {
+  spec ours = a.entries.items()
+  spec theirs = b.entries.items()
+
+  require a.has_rules(b.order, b.ties), ours.size == theirs.size
+  require every i, entry in ours { entry.score == theirs[i].score }
+
+  claim every i, entry in ours { a.counted_rank(entry) == b.counted_rank(theirs[i]) }
+
+  prove every i, entry in ours { a.counted_rank(entry) == b.counted_rank(theirs[i]) } by {
+    same_position_ranks_alike(a, b, i)
+  }
+}
+
+proof fn same_position_ranks_alike<S: Owned + Copy + Ordered>(
+  a: Standings<S>,
+  b: Standings<S>,
+  position: Int,
+) {
+  spec ours = a.entries.items()
+  spec theirs = b.entries.items()
+
+  require a.has_rules(b.order, b.ties), 0 <= position < ours.size == theirs.size
+  require every i, entry in ours { entry.score == theirs[i].score }
+
+  claim a.counted_rank(ours[position]) == b.counted_rank(theirs[position])
+
+  (first, second) = (ours[position], theirs[position])
+  counting_finds_positions(a.order, ours, first)
+  counting_finds_positions(a.order, theirs, second)
+  if a.ties == :dense {
+    counts_agree(
+      a.levels.items(),
+      b.levels.items(),
+      level => level.score,
+      level => a.order.beats(level.score, first.score),
+    )
+
+    count_same(
+      b.levels.items(),
+      level => a.order.beats(level.score, first.score),
+      level => a.order.beats(level.score, second.score),
+    )
+  }
+}

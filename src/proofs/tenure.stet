@@ -36,6 +36,16 @@ spec fn micros_admitted<S: Owned + Copy + Ordered>(
   spans.sum(span => if span.admits(timeline, id) { span.period.length().micros() } else { 0 })
 }
 
+spec fn micros_waiting<S: Owned + Copy + Ordered>(
+  runs: [MapEntry<Int, List<Span<S>>>],
+  timeline: Timeline<S>,
+  id: Id,
+) -> Int {
+  claim result >= 0
+
+  runs.sum(run => micros_admitted(run.value, timeline, id))
+}
+
 // Adds up a key's time in the top during each of the periods.
 pub spec fn total_micros<S: Owned + Copy + Ordered>(
   timeline: Timeline<S>,

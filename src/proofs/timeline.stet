@@ -125,8 +125,8 @@ proof fn chain_splits<S: Owned + Copy + Ordered>(
   if first < end { chain_splits(moves, first, end - 1, id, before) }
 }
 
-// A change to one career from now on keeps the order, unless it brings in a key that isn't the
-// last.
+// A change to one career from now on keeps the order, unless it brings in a key ahead of one that
+// has already arrived.
 pub proof fn arrivals_stay_in_order<S: Owned + Copy + Ordered>(
   before: [Series<Entry<S>?>],
   after: [Series<Entry<S>?>],
@@ -135,7 +135,7 @@ pub proof fn arrivals_stay_in_order<S: Owned + Copy + Ordered>(
 ) {
   require id < before.size == after.size, are_in_order_of_arrival(before)
   require every career in before { career.is_settled_by(now) }
-  require every career in after { career.initial is none }
+  require every career in after { career.initial is none and career.is_settled_by(now) }
   require every other in 0..before.size {
     every time: Moment {
       if other != id or time < now {
@@ -144,7 +144,9 @@ pub proof fn arrivals_stay_in_order<S: Owned + Copy + Ordered>(
     }
   }
 
-  require id == before.size - 1
+  require (every later in id..before.size {
+    every time: Moment { now <= time or before[later].at(time) is none }
+  })
     or (any time: Moment { time < now and before[id].at(time) is not none })
     or (every time: Moment { time < now or after[id].at(time) is none })
   claim are_in_order_of_arrival(after)
