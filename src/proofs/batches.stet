@@ -219,6 +219,41 @@ proof fn deciding_gives_seniority<K: Key + Owned + Copy, S: Owned + Copy + Order
         }
     }
   }
+
+  // An importer needs this step if its scores are tuples with a float.
+  prove every a: K {
+    every b: K {
+      (ours, theirs) = (before.place_after(changes, now, a), before.place_after(changes, now, b))
+      if after.has_scored(a) and after.has_scored(b) {
+        after.scored_before(a, b) == (ours < theirs)
+      }
+    }
+  } by {
+    (ours, theirs) = (before.place_after(changes, now, a), before.place_after(changes, now, b))
+    (turn, other) = (ours - before.keys.size, theirs - before.keys.size)
+    debuts_go_by_turn(before, after, changes, indexes, now, first, end, turn, other)
+    debuts_go_by_turn(before, after, changes, indexes, now, first, end, other, turn)
+  }
+}
+
+proof fn debuts_go_by_turn<K: Key + Owned + Copy, S: Owned + Copy + Ordered>(
+  before: Ranking<K, S>,
+  after: Ranking<K, S>,
+  changes: [Change<K, S>],
+  indexes: [Size],
+  now: Moment,
+  first: Int,
+  end: Int,
+  turn: Int,
+  later: Int,
+) {
+  require before.are_deciding(indexes, changes, now)
+  require after.has_ids_of(indexes, changes, before, now, first, end)
+  claim if turn < later
+      and (any index in indexes { index == turn and before.is_debut(changes[index], now) })
+      and (any index in indexes { index == later and before.is_debut(changes[index], now) }) {
+    after.scored_before(changes[turn].key(), changes[later].key())
+  }
 }
 
 // Whether two rankings have the same batches, rules and scores, and their keys the same seniority.
