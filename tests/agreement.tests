@@ -68,6 +68,27 @@ test "a larger ranking agrees with the model" {
   expect_agreement(model, tops: [1, 3, 10, 25])
 }
 
+// Here so many changes are overridden that they're dropped while their moment still gets batches.
+test "ties agree with the model when a moment has very many batches" {
+  seed = each(0..8)
+  var rng = random.new(seed)
+  var model = Model<Int, Int> { ties: Ties.all[seed % 4], order: :lowest_first }
+  var ranking = Ranking<Int>.new(model.ties, model.order)
+  for n in 0..300 {
+    time = Moment.epoch() + n / 100 * 1h
+    changes = List.filled_by(rng.below(8), _ => {
+      (key, score) = random_change(edit rng)
+      change_to<Int, Int>(key + 3 * (n / 100), score)
+    })
+
+    ranking.record(time, changes)
+    model.batches.push(Batch { time, changes })
+    if n % 20 == 0 { expect ranking.page_at(time, 0, 20) == model.rows_at(time) }
+  }
+
+  expect_same_answers(ranking, model, moments_to_ask(model), [1, 3], [Int.max_value()])
+}
+
 // With so few moments, batches are often late or share one. They're a microsecond apart.
 type FewMoments = Int where 0 <= it < 8
 type Scores = List<(FewKeys, FewScores?)> where it.size <= 4
