@@ -111,10 +111,42 @@ fn measure_nested_corrections() {
   })
 }
 
+// Each week the ten oldest of 100 songs leave, ten arrive, and all get a new score.
+fn measure_weekly_chart() {
+  Console.print("\na weekly chart of 100 songs, over 3,500 weeks")
+  var rng = random.new(1), chart = Ranking<Int>.new(:competition)
+  for week in 0..3500 {
+    leaving = List.filled_by(10, i => Change<Int>.remove(10 * week - 10 + i))
+    scores = List.filled_by(100, i => Change<Int>.set(10 * week + i, rng.below(1_000_000)))
+    chart.record(Moment.from_seconds(week), leaving + scores)
+  }
+
+  whole = Period { from: Moment.epoch(), until: Moment.from_seconds(3500) }
+  songs = List.filled_by(35_090, song => song)
+  timed("longest stays", () => songs.filter_map(song => chart.longest_stay(song, whole)).size)
+}
+
+fn measure_replacing(removal_count: Int) {
+  Console.print("\nbatches that remove {removal_count} keys, and set 10,000 to change one")
+  var chart = Ranking<Int>.new(:competition)
+  var changes = List.filled_by(removal_count, key => Change<Int>.remove(key))
+    + List.filled_by(10_000, key => Change<Int>.set(key, key))
+  timed("batches", () => {
+    for n in 0..1000 {
+      changes[removal_count + n] = :set(n, -n)
+      chart.record(Moment.from_seconds(n), changes)
+    }
+
+    1000
+  })
+}
+
 fn main() {
   measure(:competition, 1_000_000)
   measure(:dense, 1_000_000)
   measure(:dense, 10)
   measure_flickering_tie()
   measure_nested_corrections()
+  measure_weekly_chart()
+  for removal_count in [0, 10_000] { measure_replacing(removal_count) }
 }
