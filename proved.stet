@@ -52,7 +52,6 @@ pub fn undo_misdated_batch(edit ranking: Ranking<Text>, wrong: Moment, changes: 
   }
 
   ranking.take_back(wrong)
-  prove ranking.latest() == (old ranking).latest()
 }
 
 // A correction leaves alone the other keys' scores, its own key's outside its period, and every

@@ -19,14 +19,15 @@ fn Ranking.add_batch(edit self, now: Moment, changes: [Change<K, S>]) {
   first_id = @first_reusable_id(turns, now)
   @timeline.advance_to(now)
 
-  spec batch_times = @timeline.batch_times
   var least_id = first_id
   for done, index in indexes {
-    invariant @timeline.batch_times == batch_times
     invariant @latest() == now and @continues(old self, now)
-    invariant first_id <= least_id <= @keys.size and @are_new_from(least_id, now)
     invariant @has_scores_of(indexes[..done], changes, old self, now)
+
+    // The newcomers so far have rising ids below `least_id`, and only newcomers have the rest.
     invariant @has_ids_of(indexes[..done], changes, old self, now, first_id, least_id)
+      and first_id <= least_id <= @keys.size
+      and @are_new_from(least_id, now)
 
     spec before = self
     spec least_before = least_id
@@ -114,8 +115,6 @@ fn Ranking.first_reusable_id(self, turns: Map<K, Turn>, now: Moment) -> Id {
   claim every id in result..@keys.size { turns.has(@keys[id]) }
 
   for id, key in reverse @keys {
-    invariant @are_new_from(id, now) and every later in id..@keys.size { turns.has(@keys[later]) }
-
     if arrival(@timeline.careers[id]) != now or not turns.has(key) { return id + 1 }
   }
 

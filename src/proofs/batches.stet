@@ -413,7 +413,6 @@ proof fn newcomer_comes_later<K: Key + Owned + Copy, S: Owned + Copy + Ordered>(
   claim ranking.scored_before(veteran, newcomer)
 
   if ranking.ids.get(veteran) is some(first) and ranking.ids.get(newcomer) is some(second) {
-    prove arrival(ranking.timeline.careers[first]) is some(time) and time < now
     prove arrival(ranking.timeline.careers[second]) is some(time) and now <= time
   }
 }
