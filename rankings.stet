@@ -64,7 +64,8 @@ pub CorrectionRefusal is Shown {
 // A ranking of keys K by scores S, with all of its past. A score is anything that has `<`, such as
 // an Int, a float, a Duration, or a tuple of points and goal difference.
 pub type Ranking<K: Key + Owned + Copy, S: Owned + Copy + Ordered = Int> {
-  // The key that each id was given to. An id is abandoned if its first score is overridden.
+  // The key that each id was given to. An id may be abandoned if its first score is overridden,
+  // and is then freed along with the overridden moves.
   keys: List<K>,
   ids: Map<K, Id>,
   timeline: Timeline<S>,

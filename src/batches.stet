@@ -62,11 +62,11 @@ fn Ranking.turns_in(self, changes: [Change<K, S>], now: Moment) -> Map<K, Turn> 
     invariant @are_turns(turns, changes[..index], now)
 
     if edit turns.get(change.key()) is some(turn) {
-      if changes[turn.index].score() != change.score() { turn.index = index }
+      if changes[turn.index].new_score() != change.new_score() { turn.index = index }
     } else {
       id = @ids.get(change.key())
       before = if id is some(known) { @timeline.score_at(known, now) } else { none }
-      if before != change.score() { turns[change.key()] = Turn { index, id } }
+      if before != change.new_score() { turns[change.key()] = Turn { index, id } }
     }
   }
 
@@ -105,7 +105,7 @@ fn Ranking.deciding(self, turns: Map<K, Turn>, changes: [Change<K, S>], now: Mom
 // A newcomer's turn always does more, since it decides the key's place among the others.
 fn Ranking.only_restores(self, turn: Turn, changes: [Change<K, S>], now: Moment) -> Bool {
   turn.id is some(id)
-    and @timeline.score_at(id, now) == changes[turn.index].score()
+    and @timeline.score_at(id, now) == changes[turn.index].new_score()
     and @timeline.has_arrived_before(id, now)
 }
 
@@ -147,7 +147,7 @@ fn Ranking.apply(edit self, now: Moment, change: Change<K, S>, edit least_id: Id
     }
   }
 
-  @set_score(change.key(), now, change.score())
+  @set_score(change.key(), now, change.new_score())
 }
 
 // Records the latest moment again, with just the changes that counted. Its order then shares all
@@ -200,6 +200,6 @@ fn Change.key(self) -> read K {
   }
 }
 
-fn Change.score<K, S: Copy>(self) -> S? {
+fn Change.new_score<K, S: Copy>(self) -> S? {
   if self is :set(_, score) { score } else { none }
 }

@@ -26,7 +26,7 @@ pub type Timeline<S: Owned + Copy + Ordered> {
   moves: List<Move<S>> = [],
   // The moment of each batch, oldest first. One that changed nothing has no version or move.
   pub readonly batch_times: List<Moment> = [],
-  // How many more moves the latest moment has than it needs, which is one for each changed entry.
+  // Counts the latest moment's moves, beyond the one that each changed entry needs.
   pub readonly overridden: Size = 0,
 }
   // At every moment, the standings have the entries that were in force, and no others.
