@@ -18,6 +18,9 @@ None.
 12. A list of corrections takes effect whole or not at all, and nobody gains or loses a place, a stay or a tie by a state that existed only partway through it.
 13. Who was in the top outside the periods that I list earns nobody any time, and costs nobody any.
 14. A list of one period gives the same answers as the calls for one period do.
+15. A key's stays cost next to nothing for the time when it was absent.
+16. Changes that were overridden at their own moment take no lasting memory, and don't slow later questions.
+17. A list of periods is never slower than asking about each, and a tie that barely changes isn't paid for in each.
 
 ## Other rules
 - A batch that's dated before the latest one is refused, so sort a backlog before recording it, or give it to `correct`.
@@ -27,6 +30,7 @@ None.
 - `take_back(from)` removes every batch at `from` or later, and can't fail. The last batch that remains is then the latest, even if it changed nothing. If none remains, the ranking is as new, with the same tie rule and order.
 - Taking back one small batch is quick, however long the past is.
 - A batch at the same moment as the latest one becomes part of it.
+- A batch that removes every key and sets it again takes a few times as long as one without the removals, unless it reorders keys that first appeared at that moment.
 - If a batch names a key more than once, the last change counts. Setting the score that a key already has does nothing, and -0.0 is the same score as 0.0.
 - Removing a key that's absent does nothing. A batch that changes nothing still counts as the latest.
 - A key that ends a batch with the score that it had before has held that score without a break.
@@ -35,7 +39,6 @@ None.
 - Keys with equal time in the top are listed in the order that they first appeared in the ranking.
 - Nobody is in the top during an empty period, or during a list that has no other periods.
 - Listed periods may come in any order, and may overlap or repeat. Each moment that they cover counts once, toward a key's time and toward the whole. Listed time before the first batch counts toward the whole too.
-- A question about a list of periods takes no longer than asking about each separately, however much happened between them.
 - A correction gives its key a score, or makes it absent, throughout its period. At the period's end, the key goes back to what it had at that moment before the call. A period that ends after `latest()` has no end, and an empty one does nothing.
 - Where several corrections in a call cover one key at one moment, the last listed counts. A later call works on the corrected past.
 - A list of corrections is refused if any has a NaN or starts after `latest()`, even an empty or overridden one. The refusal names the first such correction. If that one has both faults, it's called too late, as a batch would be.
