@@ -1,10 +1,7 @@
 import random
 import sim
 import tasks
-
-fn hour(n: Int) -> Moment { Moment.epoch() + n * 1h }
-
-fn hours(from: Int, until: Int) -> Period { Period { from: hour(from), until: hour(until) } }
+import ./tests/times { all_time, first_moment, hour, hours, last_moment }
 
 test "a rank holds from its batch until the next one" {
   var chart = Ranking<Text>.new(:competition)
@@ -213,16 +210,14 @@ test "most of a period means over half of its time, however many batches that is
 }
 
 test "a period can cover all of time" {
-  first = Moment.checked_from_micros(-(1 << 59)) else panic("that's the earliest Moment")
-  last = Moment.checked_from_micros(1 << 59) else panic("that's the latest Moment")
   var chart = Ranking<Text>.new(:first_to_score)
-  chart.record(first, [:set("ann", Int.min_value())])
-  chart.record(last, [:set("bo", Int.max_value())])
+  chart.record(first_moment, [:set("ann", Int.min_value())])
+  chart.record(last_moment, [:set("bo", Int.max_value())])
 
-  all_time = Period { from: first, until: last }
-  expect chart.mostly_in_top(all_time, top: 1) == [Tenure { key: "ann", time: last - first }]
+  expect chart.mostly_in_top(all_time, top: 1)
+    == [Tenure { key: "ann", time: last_moment - first_moment }]
   expect chart.longest_stay("ann", all_time, top: Int.max_value()) == all_time
-  expect chart.rank_at("ann", last) == 2
+  expect chart.rank_at("ann", last_moment) == 2
 }
 
 test "a large tie that keeps crossing the edge of the top is credited in full" {

@@ -1,10 +1,7 @@
 // Examples of the stays of keys that are mostly absent. test/absences.sh counts the work.
 
 import rankings { Change, Correction, Period, Ranking }
-
-fn hour(n: Int) -> Moment { Moment.epoch() + n * 1h }
-
-fn hours(from: Int, until: Int) -> Period { Period { from: hour(from), until: hour(until) } }
+import ./times { hour, hours }
 
 test "a key's stays are found in each of its spells, however far apart those are" {
   var chart = Ranking<Int>.new(:competition)

@@ -3,6 +3,7 @@
 import random
 import rankings { Correction, Order, Period, Ranking, Row, Ties }
 import ./model { Batch, Model, Replay, change_to }
+import ./times { first_moment, hour, last_moment }
 
 // With so few keys and scores, ties and repeated keys are common.
 type FewKeys = Int where 0 <= it < 6
@@ -19,10 +20,10 @@ table Gap   | length: Duration {
 }
 
 // A Moment stops at the end of its range, so the late batches pile up at the last one.
-table Start | micros: Int {
-  epoch     | 0
-  earliest  | -(1 << 59)
-  late      | (1 << 59) - 20_000_000_000
+table Start | moment: Moment {
+  epoch     | hour(0)
+  earliest  | first_moment
+  late      | last_moment - 20_000s
 }
 
 data Story { ties: Ties, order: Order, start: Start, steps: Steps }
@@ -50,11 +51,11 @@ test "a larger ranking agrees with the model" {
   score_count = each(5, 40)
   var rng = random.new(score_count)
   model.batches.push(Batch {
-    time: Moment.epoch(),
+    time: hour(0),
     changes: List.filled_by(40, key => change_to(key, some(rng.below(score_count)))),
   })
 
-  for hour in 1..30 {
+  for n in 1..30 {
     changes = List.filled_by(rng.below(4), _ => {
       change_to<Int, Int>(
         rng.below(45),
@@ -62,7 +63,7 @@ test "a larger ranking agrees with the model" {
       )
     })
 
-    model.batches.push(Batch { time: Moment.epoch() + hour * 1h, changes })
+    model.batches.push(Batch { time: hour(n), changes })
   }
 
   expect_agreement(model, tops: [1, 3, 10, 25])
@@ -75,7 +76,7 @@ test "ties agree with the model when a moment has very many batches" {
   var model = Model<Int, Int> { ties: Ties.all[seed % 4], order: :lowest_first }
   var ranking = Ranking<Int>.new(model.ties, model.order)
   for n in 0..300 {
-    time = Moment.epoch() + n / 100 * 1h
+    time = hour(n / 100)
     changes = List.filled_by(rng.below(8), _ => {
       (key, score) = random_change(edit rng)
       change_to<Int, Int>(key + 3 * (n / 100), score)
@@ -103,7 +104,7 @@ test "rankings agree with the model after batches are taken back or corrected" (
   start: Start,
   calls: Calls,
 ) {
-  first = Moment.epoch() + start.micros * 1us
+  first = start.moment
   expect_same_calls(ties, order, first, calls, keys: [0, 1, 2, 3, 4, 5], scores: [-1, 0, 1, 2])
 
   keys: List<Text> = ["", "a", "A", "ab", "é", "a "]
@@ -125,7 +126,7 @@ test "ties agree with the model when the past is often taken back and rewritten"
   }
 
   keys = [0, 1, 2, 3, 4, 5]
-  expect_same_calls(:first_to_score, :highest_first, Moment.epoch(), calls, keys, scores: [0, 1])
+  expect_same_calls(:first_to_score, :highest_first, hour(0), calls, keys, scores: [0, 1])
 }
 
 // Here no correction is late. They often overlap, and bring keys in together or leave them no
@@ -152,7 +153,7 @@ test "ties agree with the model when the past is often corrected" (seed: u16) {
   }
 
   keys = [0, 1, 2, 3, 4, 5]
-  expect_same_calls(:first_to_score, :highest_first, Moment.epoch(), calls, keys, scores: [0, 1])
+  expect_same_calls(:first_to_score, :highest_first, hour(0), calls, keys, scores: [0, 1])
 }
 
 fn random_change(edit rng: random.Rng) -> (FewKeys, FewScores?) {
@@ -214,7 +215,7 @@ fn expect_same_story<K: Key + Owned + Copy, S: Owned + Copy + Ordered>(
   scores: [S],
 ) {
   var model = Model<K, S> { ties: story.ties, order: story.order }
-  var time = Moment.epoch() + story.start.micros * 1us
+  var time = story.start.moment
   for step in story.steps {
     time += step.gap.length
     changes = step.scores.map(((key, score)) => change_to(keys[key], score.map(i => scores[i])))
@@ -252,7 +253,7 @@ fn expect_agreement<K: Key + Owned + Copy, S: Owned + Copy + Ordered>(
 fn moments_to_ask<K: Key + Owned + Copy, S: Owned + Copy + Ordered>(
   model: Model<K, S>,
 ) -> List<Moment> {
-  first = model.batches.first()?.time else Moment.epoch()
+  first = model.batches.first()?.time else hour(0)
   last = model.batches.last()?.time else first
   var moments: List<Moment> = [first - 1h, last + 2h]
   for batch in model.batches {

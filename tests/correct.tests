@@ -2,22 +2,8 @@
 
 import rankings { Change, Correction, CorrectionRefusal, Period, Ranking, Stint, Tenure, Ties }
 import sim
-
-fn hour(n: Int) -> Moment { Moment.epoch() + n * 1h }
-
-fn hours(from: Int, until: Int) -> Period { Period { from: hour(from), until: hour(until) } }
-
-fn during(from: Int, until: Int, take change: Change<Text>) -> Correction<Text> {
-  Correction { period: hours(from, until), change }
-}
-
-fn stint(from: Int, until: Int, rank: Int, score: Int) -> Stint {
-  Stint { period: hours(from, until), rank, score }
-}
-
-fn page(chart: Ranking<Text>, time: Moment) -> Text {
-  chart.page_at(time, 0, 10).map(row => "{row.rank} {row.key} {row.score}").join(", ")
-}
+import ./helpers { during, page, stint }
+import ./times { all_time, first_moment, hour, hours, last_moment }
 
 test "a correction holds throughout its period, and changes the others' ranks" {
   var chart = Ranking<Text>.new(:competition)
@@ -194,16 +180,12 @@ test "a period that ends at the latest batch has an end, and one that ends just 
 }
 
 test "a correction can cover all of time" {
-  first = Moment.checked_from_micros(-(1 << 59)) else panic("that's the earliest Moment")
-  last = Moment.checked_from_micros(1 << 59) else panic("that's the latest Moment")
   var chart = Ranking<Text>.new(:competition)
-  chart.record(first, [:set("ann", 1)])
-  chart.record(last, [:set("ann", 2)])
-  chart.correct([
-    Correction { period: Period { from: first, until: last }, change: :set("ann", 3) },
-  ])
-  expect page(chart, first) == "1 ann 3" and page(chart, last - 1us) == "1 ann 3"
-  expect page(chart, last) == "1 ann 2"
+  chart.record(first_moment, [:set("ann", 1)])
+  chart.record(last_moment, [:set("ann", 2)])
+  chart.correct([Correction { period: all_time, change: :set("ann", 3) }])
+  expect page(chart, first_moment) == "1 ann 3" and page(chart, last_moment - 1us) == "1 ann 3"
+  expect page(chart, last_moment) == "1 ann 2"
 }
 
 // test/lookups.sh counts the work that this takes.

@@ -3,12 +3,8 @@
 import rankings { Change, Correction, Period, Ranking, Tenure, Ties }
 import sim
 import tasks
-
-fn hour(n: Int) -> Moment { Moment.epoch() + n * 1h }
-
-fn hours(from: Int, until: Int) -> Period { Period { from: hour(from), until: hour(until) } }
-
-fn held(key: Str, time: Duration) -> Tenure<Text> { Tenure { key, time } }
+import ./helpers { tenure }
+import ./times { all_time, first_moment, hour, hours, last_moment }
 
 fn shop() -> Ranking<Text> {
   var load = Ranking<Text>.new(:competition)
@@ -23,16 +19,16 @@ fn shop() -> Ranking<Text> {
 
 test "only the opening hours count" {
   load = shop()
-  expect load.mostly_in_top(hours(0, 48), top: 1) == [held("backup", 32h)]
+  expect load.mostly_in_top(hours(0, 48), top: 1) == [tenure("backup", 32h)]
 
   open = [hours(9, 17), hours(33, 41)]
-  expect load.ever_in_top_during(periods: open, top: 1) == [held("web", 14h), held("db", 2h)]
-  expect load.mostly_in_top_during(periods: open, top: 1) == [held("web", 14h)]
+  expect load.ever_in_top_during(periods: open, top: 1) == [tenure("web", 14h), tenure("db", 2h)]
+  expect load.mostly_in_top_during(periods: open, top: 1) == [tenure("web", 14h)]
   expect load.always_in_top_during(periods: open, top: 1).is_empty()
 
   expect load.ever_in_top_during(open, top: 2)
-    == [held("web", 16h), held("backup", 14h), held("db", 2h)]
-  expect load.mostly_in_top_during(open, top: 2) == [held("web", 16h), held("backup", 14h)]
+    == [tenure("web", 16h), tenure("backup", 14h), tenure("db", 2h)]
+  expect load.mostly_in_top_during(open, top: 2) == [tenure("web", 16h), tenure("backup", 14h)]
   expect load.always_in_top_during(open, top: 2) == ["web"]
 }
 
@@ -40,12 +36,12 @@ test "the answers follow a correction, and batches that are taken back" {
   var load = shop()
   open = [hours(9, 17), hours(33, 41)]
   load.correct([Correction { period: hours(10, 17), change: Change<Text>.set("db", 99) }])
-  expect load.ever_in_top_during(open, top: 1) == [held("db", 9h), held("web", 7h)]
-  expect load.mostly_in_top_during(open, top: 1) == [held("db", 9h)]
+  expect load.ever_in_top_during(open, top: 1) == [tenure("db", 9h), tenure("web", 7h)]
+  expect load.mostly_in_top_during(open, top: 1) == [tenure("db", 9h)]
 
   load.take_back(hour(33))
   expect load.ever_in_top_during(open, top: 1)
-    == [held("backup", 8h), held("db", 7h), held("web", 1h)]
+    == [tenure("backup", 8h), tenure("db", 7h), tenure("web", 1h)]
   expect load.mostly_in_top_during(open, top: 1).is_empty()
 }
 
@@ -59,19 +55,19 @@ fn overtaken_at_two() -> Ranking<Text> {
 test "the periods may be in any order, and just half of their time isn't most of it" {
   chart = overtaken_at_two()
   even = each([hours(0, 2), hours(4, 6)], [hours(4, 6), hours(0, 2)])
-  expect chart.ever_in_top_during(even, top: 1) == [held("ann", 2h), held("bo", 2h)]
+  expect chart.ever_in_top_during(even, top: 1) == [tenure("ann", 2h), tenure("bo", 2h)]
   expect chart.mostly_in_top_during(even, top: 1).is_empty()
 
   uneven = [hours(4, 7), hours(0, 2)]
-  expect chart.ever_in_top_during(uneven, top: 1) == [held("ann", 3h), held("bo", 2h)]
-  expect chart.mostly_in_top_during(uneven, top: 1) == [held("ann", 3h)]
+  expect chart.ever_in_top_during(uneven, top: 1) == [tenure("ann", 3h), tenure("bo", 2h)]
+  expect chart.mostly_in_top_during(uneven, top: 1) == [tenure("ann", 3h)]
 }
 
 test "time that's listed more than once counts once" {
   chart = overtaken_at_two()
   listed = [hours(0, 2), hours(1, 5), hours(0, 2), hours(0, 1), hours(3, 4)]
-  expect chart.ever_in_top_during(listed, top: 1) == [held("ann", 3h), held("bo", 2h)]
-  expect chart.mostly_in_top_during(listed, top: 1) == [held("ann", 3h)]
+  expect chart.ever_in_top_during(listed, top: 1) == [tenure("ann", 3h), tenure("bo", 2h)]
+  expect chart.mostly_in_top_during(listed, top: 1) == [tenure("ann", 3h)]
   expect chart.always_in_top_during(listed, top: 2) == ["ann", "bo"]
 }
 
@@ -82,11 +78,11 @@ test "an absence between the periods costs nothing" {
   chart.record(hour(4), [:set("ann", 5)])
 
   around = [hours(0, 2), hours(4, 6)]
-  expect chart.ever_in_top_during(around, top: 1) == [held("ann", 4h)]
+  expect chart.ever_in_top_during(around, top: 1) == [tenure("ann", 4h)]
   expect chart.always_in_top_during(around, top: 1) == ["ann"]
 
   into = [hours(0, 2), hours(2, 3), hours(4, 6)]
-  expect chart.ever_in_top_during(into, top: 1) == [held("ann", 4h), held("bo", 1h)]
+  expect chart.ever_in_top_during(into, top: 1) == [tenure("ann", 4h), tenure("bo", 1h)]
   expect chart.always_in_top_during(into, top: 1).is_empty()
 }
 
@@ -101,7 +97,7 @@ test "an empty period adds nothing, but time before the first batch counts towar
   expect chart.always_in_top_during([hours(3, 3), hours(5, 6)], top: 1) == ["ann"]
 
   early = [hours(0, 2), hours(5, 7)]
-  expect chart.ever_in_top_during(early, top: 1) == [held("ann", 2h)]
+  expect chart.ever_in_top_during(early, top: 1) == [tenure("ann", 2h)]
   expect chart.mostly_in_top_during(early, top: 1).is_empty()
   expect chart.always_in_top_during(early, top: 1).is_empty()
 }
@@ -113,9 +109,9 @@ test "the tie rule decides who is in the top during each period" {
   chart.record(hour(3), [:set("cy", 8)])
 
   expected: List<Tenure<Text>> = match ties {
-    :competition | :dense => [held("ann", 3h), held("cy", 3h), held("bo", 1h)]
-    :modified_competition => [held("ann", 3h), held("cy", 2h)]
-    :first_to_score => [held("ann", 3h), held("cy", 2h), held("bo", 1h)]
+    :competition | :dense => [tenure("ann", 3h), tenure("cy", 3h), tenure("bo", 1h)]
+    :modified_competition => [tenure("ann", 3h), tenure("cy", 2h)]
+    :first_to_score => [tenure("ann", 3h), tenure("cy", 2h), tenure("bo", 1h)]
   }
 
   listed = [hours(1, 2), hours(4, 6)]
@@ -124,15 +120,12 @@ test "the tie rule decides who is in the top during each period" {
 }
 
 test "the periods can cover all of time, more than once" {
-  first = Moment.checked_from_micros(-(1 << 59)) else panic("that's the earliest Moment")
-  last = Moment.checked_from_micros(1 << 59) else panic("that's the latest Moment")
   var chart = Ranking<Text>.new(:competition)
-  chart.record(first, [:set("ann", 2), :set("bo", 1)])
+  chart.record(first_moment, [:set("ann", 2), :set("bo", 1)])
   chart.record(hour(0) - 1us, [:set("bo", 3)])
 
-  all_time = Period { from: first, until: last }
-  listed = [all_time, Period { from: first, until: hour(1) }, all_time]
-  expect chart.mostly_in_top_during(listed, top: 1) == [held("bo", last - hour(0) + 1us)]
+  listed = [all_time, Period { from: first_moment, until: hour(1) }, all_time]
+  expect chart.mostly_in_top_during(listed, top: 1) == [tenure("bo", last_moment - hour(0) + 1us)]
   expect chart.always_in_top_during(listed, top: 1).is_empty()
   expect chart.always_in_top_during(listed, top: 2) == ["ann", "bo"]
 }

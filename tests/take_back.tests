@@ -2,14 +2,8 @@
 
 import rankings { Change, Period, Ranking, Stint, Tenure, Ties }
 import sim
-
-fn hour(n: Int) -> Moment { Moment.epoch() + n * 1h }
-
-fn hours(from: Int, until: Int) -> Period { Period { from: hour(from), until: hour(until) } }
-
-fn page(chart: Ranking<Text>, time: Moment) -> Text {
-  chart.page_at(time, 0, 10).map(row => "{row.rank} {row.key} {row.score}").join(", ")
-}
+import ./helpers { page }
+import ./times { first_moment, hour, hours, last_moment }
 
 test "taking back a misdated batch lets the real ones in" {
   var chart = Ranking<Text>.new(:competition)
@@ -97,17 +91,15 @@ test "a new batch at the latest remaining moment becomes part of that batch" {
 }
 
 test "batches at either end of time can be taken back" {
-  first = Moment.checked_from_micros(-(1 << 59)) else panic("that's the earliest Moment")
-  last = Moment.checked_from_micros(1 << 59) else panic("that's the latest Moment")
   var chart = Ranking<Text>.new(:competition)
-  chart.record(first, [:set("ann", 1)])
-  chart.record(last, [:set("ann", 2)])
-  chart.take_back(last)
-  expect chart.latest() == first and page(chart, last) == "1 ann 1"
+  chart.record(first_moment, [:set("ann", 1)])
+  chart.record(last_moment, [:set("ann", 2)])
+  chart.take_back(last_moment)
+  expect chart.latest() == first_moment and page(chart, last_moment) == "1 ann 1"
 
-  chart.take_back(first)
-  expect chart.latest() is none and chart.size_at(first) == 0
-  expect chart.score_at("ann", first) is none
+  chart.take_back(first_moment)
+  expect chart.latest() is none and chart.size_at(first_moment) == 0
+  expect chart.score_at("ann", first_moment) is none
 }
 
 test "taking back a batch copies nothing" {
