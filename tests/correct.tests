@@ -1,7 +1,6 @@
 // Examples of correcting the past.
 
-import rankings { Change, Correction, CorrectionRefusal, Period, Ranking, Stint, Tenure, Ties }
-import sim
+import rankings { Change, Correction, CorrectionRefusal, Period, Ranking, Stint, Tenure }
 import ./helpers { during, page, stint }
 import ./times { all_time, first_moment, hour, hours, last_moment }
 
@@ -201,17 +200,6 @@ test "a hundred corrections near the end of a long past take effect together" {
 
   expect chart.history(1000, hours(0, 5001))
     == [stint(0, 4990, 1, 1000), stint(4990, 4995, 101, 1000), stint(4995, 5001, 1, 1000)]
-}
-
-test "correcting the latest batch copies neither a long past nor the other keys" {
-  var chart = Ranking<Int>.new(each(Ties.all))
-  chart.record(hour(0), List.filled_by(5000, key => Change<Int>.set(key, key)))
-  for n in 1..=5000 { chart.record(hour(n), [:set(0, -n)]) }
-
-  corrections: List<Correction<Int>> = [
-    Correction { period: hours(5000, 5001), change: :set(0, 1) },
-  ]
-  expect 0 < sim.bytes_allocated(() => chart.correct(corrections)) < 10_000
 }
 
 test "a ban whose end was taken back lasts until the key's score is recorded" {

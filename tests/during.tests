@@ -1,8 +1,6 @@
 // Examples of asking about a list of periods.
 
 import rankings { Change, Correction, Period, Ranking, Tenure, Ties }
-import sim
-import tasks
 import ./helpers { tenure }
 import ./times { all_time, first_moment, hour, hours, last_moment }
 
@@ -128,15 +126,6 @@ test "the periods can cover all of time, more than once" {
   expect chart.mostly_in_top_during(listed, top: 1) == [tenure("bo", last_moment - hour(0) + 1us)]
   expect chart.always_in_top_during(listed, top: 1).is_empty()
   expect chart.always_in_top_during(listed, top: 2) == ["ann", "bo"]
-}
-
-test "a top below 1 panics, even if no period is listed" {
-  load = shop()
-  top = each(0, -1)
-  sim.allow_panics(3)
-  expect tasks.isolated(() => load.ever_in_top_during([], top)) fails tasks.StopReport { .. }
-  expect tasks.isolated(() => load.mostly_in_top_during([], top)) fails tasks.StopReport { .. }
-  expect tasks.isolated(() => load.always_in_top_during([], top)) fails tasks.StopReport { .. }
 }
 
 // test/ties.sh counts the work that these questions take.

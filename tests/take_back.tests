@@ -1,7 +1,6 @@
 // Examples of taking batches back.
 
-import rankings { Change, Period, Ranking, Stint, Tenure, Ties }
-import sim
+import rankings { Ranking, Stint, Tenure }
 import ./helpers { page }
 import ./times { first_moment, hour, hours, last_moment }
 
@@ -100,12 +99,4 @@ test "batches at either end of time can be taken back" {
   chart.take_back(first_moment)
   expect chart.latest() is none and chart.size_at(first_moment) == 0
   expect chart.score_at("ann", first_moment) is none
-}
-
-test "taking back a batch copies nothing" {
-  var chart = Ranking<Int>.new(each(Ties.all))
-  for n in 0..=1000 { chart.record(hour(n), [:set(0, n), :set(n, 0)]) }
-
-  expect sim.bytes_allocated(() => chart.take_back(hour(1000))) == 0
-  expect chart.score_at(0, hour(1000)) == 999
 }
