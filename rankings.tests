@@ -5,6 +5,36 @@ import random
 import sim
 import ./tests/times { hour, hours }
 
+// How many things of each kind a ranking keeps.
+data Counts { keys: Size, ids: Size, batches: Size, moves: Size }
+
+// Those counts, and the bytes in all of its lists and maps.
+data Footprint { counts: Counts, bytes: Int }
+
+fn counts(chart: Ranking<Int>) -> Counts {
+  Counts {
+    keys: chart.keys.size,
+    ids: chart.ids.size,
+    batches: chart.timeline.batch_times.size,
+    moves: chart.timeline.move_count(),
+  }
+}
+
+// This finds the bytes by copying the ranking. A copy shares the trees, which test/overridden.sh
+// measures.
+fn footprint(chart: Ranking<Int>) -> Footprint {
+  var copies = List<Ranking<Int>>()
+  Footprint { counts: counts(chart), bytes: sim.bytes_allocated(() => copies.push(chart)) }
+}
+
+// A copy of a map has as large a hash table as the original, which may once have held more keys.
+// This leaves that room out of a footprint.
+fn with_new_id_map(take chart: Ranking<Int>) -> Ranking<Int> {
+  chart.ids = Map.of_pairs(chart.ids.into_list())
+  chart
+}
+
+// Records 100 batches of one change each, and returns what each allocated on average.
 fn bytes_for_each_batch(edit chart: Ranking<Int>, change_for: fn(Int) -> Change<Int>) -> Int {
   start = chart.latest() else hour(0)
   allocated = sim.bytes_allocated(() => {
@@ -77,11 +107,6 @@ test "keys that only came in batches that were taken back aren't kept" {
   expect chart.keys == ["ann"] and chart.ids.keys() == ["ann"] and chart.timeline.careers.size == 1
 }
 
-fn sizes(chart: Ranking<Int>) -> List<Int> {
-  timeline = chart.timeline
-  [chart.keys.size, chart.ids.size, timeline.batch_times.size, timeline.move_count()]
-}
-
 test "however often it's corrected, a ranking keeps as much as one that was recorded correctly" {
   var wrong = Ranking<Int>.new(each(Ties.all)), right = copy wrong
   for n in 0..100 {
@@ -92,7 +117,7 @@ test "however often it's corrected, a ranking keeps as much as one that was reco
   changes: List<Change<Int>> = [:set(1, 5), :remove(2), :set(3, 6), :set(3, 7)]
   for _ in 0..3 {
     wrong.correct(changes.map(change => Correction { period: hours(0, 100), change }))
-    expect sizes(wrong) == sizes(right)
+    expect counts(wrong) == counts(right)
   }
 }
 
@@ -106,13 +131,6 @@ test "a correction frees the room of the changes that it removes" {
   for n in 0..5000 { right.record(hour(n), [:set(0, 0)]) }
   expect bytes_for_each_batch(edit chart, n => :set(0, n))
     >= bytes_for_each_batch(edit right, n => :set(0, n))
-}
-
-// Measures all of a ranking's lists and maps, by copying them. A copy shares the trees, which
-// test/overridden.sh measures.
-fn kept(chart: Ranking<Int>) -> List<Int> {
-  var copies = List<Ranking<Int>>()
-  sizes(chart) + [sim.bytes_allocated(() => copies.push(chart))]
 }
 
 test "replacing the whole chart keeps as much as recording just what changed" {
@@ -131,7 +149,7 @@ test "replacing the whole chart keeps as much as recording just what changed" {
   expect chart.page_at(hour(100), offset: 0, limit: 3).map(row => row.key) == [100, 99, 98]
   expect chart.rank_at(1000, hour(100)) == 101
   expect chart.longest_stay(1, hours(0, 101)) == hours(1, 11)
-  expect kept(chart) == kept(lean)
+  expect footprint(chart) == footprint(lean)
 }
 
 test "a chart that's stamped with its day keeps as much as each day's last batch" {
@@ -150,7 +168,7 @@ test "a chart that's stamped with its day keeps as much as each day's last batch
     Stint { period: hours(24 * day, 24 * day + 24), rank: 1, score: 100_000 + day }
   })
 
-  expect kept(chart) == kept(lean)
+  expect footprint(chart) == footprint(lean)
 }
 
 // Records just the differences between one hour of a ranking and the next.
@@ -165,12 +183,6 @@ fn with_real_changes(chart: Ranking<Int>, ties: Ties, key_count: Int) -> Ranking
   }
 
   lean
-}
-
-// A copy of a map has as large a hash table as the original, which may once have held more keys.
-fn trimmed(take chart: Ranking<Int>) -> Ranking<Int> {
-  chart.ids = Map.of_pairs(chart.ids.into_list())
-  chart
 }
 
 fn random_change(edit rng: random.Rng, key_count: Int) -> Change<Int> {
@@ -199,7 +211,8 @@ test "once there's a later batch, a ranking keeps only the changes that counted"
 
     // The later batch is sometimes taken back, so that the moment before it can get more.
     chart.record(hour(now + 1), [])
-    expect kept(trimmed(chart)) == kept(trimmed(with_real_changes(chart, ties, key_count)))
+    lean = with_real_changes(chart, ties, key_count)
+    expect footprint(with_new_id_map(chart)) == footprint(with_new_id_map(lean))
     if rng.below(3) == 0 { chart.take_back(hour(now + 1)) } else { now += 1 }
   }
 }
@@ -216,5 +229,5 @@ test "keys that come and go at one moment leave no room behind" {
   // Kept room would spare it from growing its lists again.
   expect bytes_for_each_batch(edit chart, n => :set(n, n))
     >= bytes_for_each_batch(edit lean, n => :set(n, n))
-  expect kept(chart) == kept(lean)
+  expect footprint(chart) == footprint(lean)
 }
