@@ -1,7 +1,7 @@
 // Examples of correcting the past.
 
 import rankings { Change, Correction, CorrectionRefusal, Period, Ranking, Stint, Tenure }
-import ./helpers { during, page, stint }
+import ./helpers { during, page, stint, tenure }
 import ./times { all_time, first_moment, hour, hours, last_moment }
 
 test "a correction holds throughout its period, and changes the others' ranks" {
@@ -226,4 +226,22 @@ test "a correction's end keeps real batches refused until it's taken back too" {
   chart.take_back(hour(1))
   chart.record(hour(2), [:set("cy", 1)])
   expect page(chart, hour(400)) == "1 bo 3, 2 ann 2, 3 cy 1"
+}
+
+test "a corrected lap time changes who led for most of a race" {
+  var laps = Ranking<Text, Duration>.new(:competition, :lowest_first)
+  laps.record(hour(0), [:set("ann", 82s), :set("bo", 81s)])
+  laps.record(hour(1), [:set("ann", 80s)])
+  laps.record(hour(4), [:set("bo", 79s)])
+  laps.record(hour(6), [])
+
+  race = hours(0, 6)
+  expect laps.ever_in_top(race, top: 1) == [tenure("ann", 3h), tenure("bo", 3h)]
+  expect laps.mostly_in_top(race, top: 1).is_empty()
+
+  laps.correct([during(1, 3, :set("ann", 82s))])
+  expect laps.ever_in_top(race, top: 1) == [tenure("bo", 5h), tenure("ann", 1h)]
+  expect laps.mostly_in_top(race, top: 1) == [tenure("bo", 5h)]
+  expect laps.history("ann", race)
+    == [stint(0, 3, 2, 82s), stint(3, 4, 1, 80s), stint(4, 6, 2, 80s)]
 }

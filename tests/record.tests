@@ -1,6 +1,7 @@
 // Examples of recording batches, and of those that are refused.
 
 import rankings { Change, Ranking, Refusal }
+import ./helpers { during, page }
 import ./times { hour }
 
 test "a late batch is refused, even after one that changed nothing" {
@@ -51,4 +52,24 @@ test "keys needn't have an order, and scores needn't be numbers" {
   var laps = Ranking<Int, Duration>.new(:competition, :lowest_first)
   laps.record(hour(1), [:set(44, 81s), :set(16, 80.5s)])
   expect laps.rank_at(16, hour(1)) == 1
+}
+
+test "copies of a ranking are recorded, corrected and taken back apart" {
+  var chart = Ranking<Text>.new(:competition)
+  chart.record(hour(0), [:set("ann", 5), :set("bo", 3)])
+  chart.record(hour(2), [:set("bo", 9)])
+  chart.record(hour(2), [:set("bo", 7)])
+
+  var corrected = copy chart, taken_back = copy chart
+  chart.record(hour(3), [:set("cy", 8)])
+  corrected.correct([during(1, 9, :remove("ann"))])
+  taken_back.take_back(hour(2))
+
+  expect page(chart, hour(3)) == "1 cy 8, 2 bo 7, 3 ann 5"
+  expect page(corrected, hour(3)) == "1 bo 7"
+  expect page(taken_back, hour(3)) == "1 ann 5, 2 bo 3"
+
+  expect page(chart, hour(1)) == "1 ann 5, 2 bo 3"
+  expect page(corrected, hour(1)) == "1 bo 3"
+  expect page(taken_back, hour(1)) == "1 ann 5, 2 bo 3"
 }

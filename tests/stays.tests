@@ -1,6 +1,7 @@
 // Examples of one key's history and stays.
 
 import rankings { Change, Correction, Ranking, Stint, Ties }
+import ./helpers { stint }
 import ./times { hour, hours }
 
 test "a history shows changes that only others caused, and skips an absence" {
@@ -62,4 +63,16 @@ test "a key's stays are found in each of its spells, however far apart those are
   chart.correct([Correction { period: hours(5, 25), change: :set(20_000, 99_999) }])
   expect chart.stays(20_000, hours(0, 3510)) == [hours(5, 25), hours(1991, 1992), hours(3500, 3510)]
   expect chart.longest_stay(20_000, hours(0, 3510)) == hours(5, 25)
+}
+
+test "a dense rank changes only when a score above it appears or goes" {
+  var chart = Ranking<Text>.new(:dense)
+  chart.record(hour(0), [:set("ann", 9), :set("bo", 9), :set("cy", 5)])
+  chart.record(hour(1), [:remove("ann")])
+  chart.record(hour(2), [:set("ann", 7)])
+  chart.record(hour(3), [:set("ann", 5)])
+  chart.record(hour(4), [:remove("bo")])
+  expect chart.history("cy", hours(0, 6))
+    == [stint(0, 2, 2, 5), stint(2, 3, 3, 5), stint(3, 4, 2, 5), stint(4, 6, 1, 5)]
+  expect chart.stays("cy", hours(0, 6), top: 2) == [hours(0, 2), hours(3, 6)]
 }

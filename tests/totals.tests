@@ -1,6 +1,7 @@
 // Examples of everyone's time in the top during one period.
 
 import rankings { Change, Period, Ranking, Stint, Tenure }
+import ./helpers { stint, tenure }
 import ./times { all_time, first_moment, hour, hours, last_moment }
 
 test "most of a period means over half of its time, however many batches that is" {
@@ -47,4 +48,22 @@ test "a long run of changes at the bottom leaves the top as it was" {
   expect chart.history(1000, whole) == [Stint { period: whole, rank: 1, score: 1000 }]
   expect chart.stays(1000, whole) == [whole]
   expect chart.ever_in_top(whole) == List.filled_by(10, i => Tenure { key: 991 + i, time: 5001h })
+}
+
+test "a modified competition tie that grows can leave nobody in the top" {
+  var chart = Ranking<Text>.new(:modified_competition)
+  chart.record(hour(0), [:set("ann", 5), :set("bo", 3), :set("cy", 1)])
+  chart.record(hour(2), [:set("bo", 5)])
+  chart.record(hour(4), [:set("cy", 5)])
+  chart.record(hour(7), [:remove("bo")])
+
+  period = hours(0, 10)
+  expect chart.history("ann", period)
+    == [stint(0, 2, 1, 5), stint(2, 4, 2, 5), stint(4, 7, 3, 5), stint(7, 10, 2, 5)]
+  expect chart.top_at(hour(4), top: 2).is_empty()
+  expect chart.ever_in_top(period, top: 2)
+    == [tenure("ann", 7h), tenure("bo", 4h), tenure("cy", 3h)]
+  expect chart.mostly_in_top(period, top: 2) == [tenure("ann", 7h)]
+  expect chart.always_in_top(period, top: 2).is_empty()
+  expect chart.longest_stay("ann", period, top: 2) == hours(0, 4)
 }
