@@ -214,9 +214,9 @@ pub fn Ranking.correct(edit self, corrections: [Correction<K, S>]) fails Correct
   edges = @edges_of(corrections)
   start = edges.map(edge => edge.time).min() else return
 
-  marks = @moves_from(start) + edges
+  marks = @marks_of_moves_from(start) + edges
   rewrites = @rewrites_at(marks, corrections)
-  moments = in_order(@timeline.batch_times_from(start) + edges.map(edge => edge.time))
+  moments = sorted_without_repeats(@timeline.batch_times_from(start) + edges.map(edge => edge.time))
 
   // Without this, the search is long.
   proof rewrites_are_batches(self, corrections, marks, moments, rewrites)
@@ -366,7 +366,7 @@ pub fn Ranking.ever_in_top(self, period: Period, top: Rank = 10) -> List<Tenure<
   claim terminates
   claim never panics except ["deep recursion"]
   claim every key: K {
-    (any held in result { held.key == key }) == @is_ever_in_top(key, period, top)
+    (any tenure in result { tenure.key == key }) == @is_ever_in_top(key, period, top)
   }
 
   claim @are_tenures(result, period, top)
@@ -380,14 +380,14 @@ pub fn Ranking.mostly_in_top(self, period: Period, top: Rank = 10) -> List<Tenur
   claim terminates
   claim never panics except ["deep recursion"]
   claim every key: K {
-    (any held in result { held.key == key })
+    (any tenure in result { tenure.key == key })
       == (2 * @micros_in_top(key, period, top) > period.length().micros())
   }
 
   claim @are_tenures(result, period, top)
 
   proof time_counts_every_moment(self, period, top)
-  @ever_in_top(period, top).filter(held => held.time > period.length() - held.time)
+  @ever_in_top(period, top).filter(tenure => tenure.time > period.length() - tenure.time)
 }
 
 // Returns those that were there for the whole period.
@@ -403,7 +403,9 @@ pub fn Ranking.always_in_top(self, period: Period, top: Rank = 10) -> List<K> {
   }
 
   proof time_counts_every_moment(self, period, top)
-  @ever_in_top(period, top).filter(held => held.time == period.length()).map(held => held.key)
+  @ever_in_top(period, top)
+    .filter(tenure => tenure.time == period.length())
+    .map(tenure => tenure.key)
 }
 
 // Returns every key that was at rank `top` or better during any of the periods, with the most time
@@ -412,7 +414,7 @@ pub fn Ranking.ever_in_top_during(self, periods: [Period], top: Rank = 10) -> Li
   claim terminates
   claim never panics except ["deep recursion"]
   claim every key: K {
-    (any held in result { held.key == key }) == @is_ever_in_top_during(key, periods, top)
+    (any tenure in result { tenure.key == key }) == @is_ever_in_top_during(key, periods, top)
   }
 
   claim @are_tenures_during(result, periods, top)
@@ -427,7 +429,7 @@ pub fn Ranking.mostly_in_top_during(self, periods: [Period], top: Rank = 10) -> 
   claim terminates
   claim never panics except ["deep recursion"]
   claim every key: K {
-    (any held in result { held.key == key })
+    (any tenure in result { tenure.key == key })
       == (2 * @micros_in_top_during(key, periods, top) > moments_of(periods).size)
   }
 
@@ -436,7 +438,7 @@ pub fn Ranking.mostly_in_top_during(self, periods: [Period], top: Rank = 10) -> 
   parts = without_overlaps(periods)
   proof parts_count_every_moment(self, periods, parts, top)
   whole = total_length(parts)
-  @tenures(parts, top).filter(held => held.time > whole - held.time)
+  @tenures(parts, top).filter(tenure => tenure.time > whole - tenure.time)
 }
 
 // Returns those that were there for all of that time.
@@ -454,15 +456,18 @@ pub fn Ranking.always_in_top_during(self, periods: [Period], top: Rank = 10) -> 
   parts = without_overlaps(periods)
   proof parts_count_every_moment(self, periods, parts, top)
   whole = total_length(parts)
-  @tenures(parts, top).filter(held => held.time == whole).map(held => held.key)
+  @tenures(parts, top).filter(tenure => tenure.time == whole).map(tenure => tenure.key)
 }
 
 fn Ranking.tenures(self, parts: [Period], top: Rank) -> List<Tenure<K>> {
   claim every key: K {
-    (any held in result { held.key == key }) == (@total_micros(key, parts, top) > 0)
+    (any tenure in result { tenure.key == key }) == (@total_micros(key, parts, top) > 0)
   }
 
-  claim every held in result { held.time.micros() == @total_micros(held.key, parts, top) }
+  claim every tenure in result {
+    tenure.time.micros() == @total_micros(tenure.key, parts, top)
+  }
+
   claim @are_longest_first(result)
 
   tenure.totals(@timeline, parts, top).map(((id, time)) => Tenure { key: @keys[id], time })
@@ -636,7 +641,7 @@ spec fn Ranking.key_at(self, time: Moment, position: Int) -> K? {
 // A key's score at a moment, which the last correction that covers it decides if there is one.
 spec fn Ranking.corrected_score(self, corrections: [Correction<K, S>], key: K, time: Moment) -> S? {
   last = corrections.find_last_where(
-    listed => listed.change.key() == key and @covers(listed.period, time)
+    listed => listed.change.key() == key and @is_in_force(listed.period, time)
   )
   if last is some(index) {
     corrections[index].change.outcome(key, none)
@@ -650,8 +655,9 @@ spec fn Ranking.has_reached(self, time: Moment) -> Bool {
   @latest() is some(latest) and time <= latest
 }
 
-// A period that ends after the latest batch has no end.
-spec fn Ranking.covers(self, period: Period, time: Moment) -> Bool {
+// Whether a correction with this period is in force at a moment. A period that ends after the
+// latest batch has no end.
+spec fn Ranking.is_in_force(self, period: Period, time: Moment) -> Bool {
   period.from <= time and (time < period.until or not @has_reached(period.until))
 }
 
@@ -714,8 +720,9 @@ spec fn Ranking.micros_in_top(self, key: K, period: Period, top: Int) -> Int {
 
 // Whether each of these has its key's time in the top, and they're listed longest first.
 spec fn Ranking.are_tenures(self, tenures: [Tenure<K>], period: Period, top: Int) -> Bool {
-  (every held in tenures { held.time.micros() == @micros_in_top(held.key, period, top) })
-    and @are_longest_first(tenures)
+  (every tenure in tenures {
+    tenure.time.micros() == @micros_in_top(tenure.key, period, top)
+  }) and @are_longest_first(tenures)
 }
 
 spec fn Ranking.is_ever_in_top_during(self, key: K, periods: [Period], top: Int) -> Bool {
@@ -739,16 +746,17 @@ spec fn Ranking.are_tenures_during(
   periods: [Period],
   top: Int,
 ) -> Bool {
-  (every held in tenures {
-    held.time.micros() == @micros_in_top_during(held.key, periods, top)
+  (every tenure in tenures {
+    tenure.time.micros() == @micros_in_top_during(tenure.key, periods, top)
   }) and @are_longest_first(tenures)
 }
 
 spec fn Ranking.are_longest_first(self, tenures: [Tenure<K>]) -> Bool {
-  every j, held in tenures {
+  every j, tenure in tenures {
     every i in 0..j {
       above = tenures[i]
-      above.time > held.time or (above.time == held.time and @scored_before(above.key, held.key))
+      above.time > tenure.time
+        or (above.time == tenure.time and @scored_before(above.key, tenure.key))
     }
   }
 }

@@ -42,9 +42,9 @@ fn Ranking.edges_of(self, corrections: [Correction<K, S>]) -> List<Mark<K>> {
   edges
 }
 
-fn Ranking.moves_from(self, start: Moment) -> List<Mark<K>> {
+fn Ranking.marks_of_moves_from(self, start: Moment) -> List<Mark<K>> {
   claim every mark in result { start <= mark.time and @has_batch_at(mark.time) }
-  claim @has_moves(result, start)
+  claim @has_marks_of_moves(result, start)
 
   @timeline.movers_from(start).map(((time, id)) => Mark { time, key: @keys[id] })
 }
@@ -148,7 +148,7 @@ fn debut_of<K: Key + Owned + Copy, S: Owned + Copy + Ordered>(
   debut
 }
 
-fn in_order(take moments: List<Moment>) -> List<Moment> {
+fn sorted_without_repeats(take moments: List<Moment>) -> List<Moment> {
   claim are_ascending(result) and every time: Moment { result.has(time) == (old moments).has(time) }
 
   moments.sort()

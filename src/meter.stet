@@ -56,10 +56,10 @@ fn Meter.count_admitting(self, entry: Entry<S>) -> Int {
 }
 
 // An entry's reading in microseconds, which is 0 for a key that's absent.
-pub spec fn Meter.micros(self, held: Entry<S>?) -> Int {
+pub spec fn Meter.micros(self, present: Entry<S>?) -> Int {
   claim 0 <= result <= @elapsed_micros() <= longest_micros
 
-  entry = held else return 0
+  entry = present else return 0
   @times.totals[first_excluding(@order, @cutoffs, entry)]
 }
 

@@ -1,6 +1,11 @@
 // A stretch of time that includes `from`, and stops just before `until`.
 pub data Period { from: Moment, until: Moment } where from <= until
 
+// A Moment stops this many microseconds either side of the epoch.
+const epoch_to_end_micros = 1 << 59
+
+pub const end_of_time = Moment.epoch() + epoch_to_end_micros * 1us
+
 pub fn Period.length(self) -> Duration { @until - @from }
 
 pub fn Period.is_empty(self) -> Bool { @from == @until }
@@ -77,11 +82,9 @@ pub spec fn are_disjoint(periods: [Period]) -> Bool {
   }
 }
 
-// Periods that don't overlap can't add up to more than this by a moment, so their total fits in a
-// Duration.
-pub spec fn micros_before(time: Moment) -> Int { time.micros() + (1 << 59) }
-
-pub const end_of_time = Moment.epoch() + (1 << 59) * 1us
+// Counts from the start of time. Periods that don't overlap can't add up to more than this by a
+// moment, so their total fits in a Duration.
+pub spec fn micros_before(time: Moment) -> Int { time.micros() + epoch_to_end_micros }
 
 // Lists each moment that any of the periods covers, once. Moments are a microsecond apart.
 pub spec fn moments_of(periods: [Period]) -> [Moment] { moments_before(periods, end_of_time) }

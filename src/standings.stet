@@ -10,10 +10,11 @@ pub type Id = Size
 
 // A key's score, and the moment from which it has held that score without a break. It's never a
 // NaN, which would have no place in the order.
-pub data Held<S: Owned + Copy + Ordered> { id: Id, score: S, since: Moment } where score == score
+pub data EntryData<S: Owned + Copy + Ordered> { id: Id, score: S, since: Moment }
+  where score == score
 
-// Each edit copies many nodes, so they point to what's held rather than containing it.
-pub type Entry<S: Owned + Copy + Ordered> = Frozen<Held<S>>
+// Each edit copies many nodes, so they point to an entry's data rather than containing it.
+pub type Entry<S: Owned + Copy + Ordered> = Frozen<EntryData<S>>
 
 // A range of positions in the list, counted from 0. It stops just before `end`.
 pub data Positions { first: Int, end: Int }

@@ -1,5 +1,5 @@
 fn entry(id: Id, score: Int, since: Int = 0) -> Entry<Int> {
-  Frozen.of(Held { id, score, since: Moment.from_seconds(since) })
+  Frozen.of(EntryData { id, score, since: Moment.from_seconds(since) })
 }
 
 fn standings_of(order: Order, ties: Ties, scores: [Int]) -> Standings<Int> {

@@ -236,7 +236,7 @@ fn add_up<S: Owned + Copy + Ordered>(
 
     // A key's time so far is what it has been credited with, and the reading of its present entry.
     invariant every id: Id {
-      credited(times, id) + meter.micros(timeline.held(id, now))
+      credited(times, id) + meter.micros(timeline.entry_if_any(id, now))
         == credited(old times, id) + micros_admitted(spans[..done], timeline, id)
         <= credited(old times, id) + meter.elapsed_micros()
     }
@@ -259,18 +259,18 @@ fn credit_moves<S: Owned + Copy + Ordered>(
 ) {
   proved require earlier <= later
   proved require every id: Id {
-    0 <= credited(times, id) + meter.micros(timeline.held(id, earlier)) <= longest_micros
+    0 <= credited(times, id) + meter.micros(timeline.entry_if_any(id, earlier)) <= longest_micros
   }
 
   claim every id: Id {
-    credited(times, id) + meter.micros(timeline.held(id, later))
-      == credited(old times, id) + meter.micros(timeline.held(id, earlier))
+    credited(times, id) + meter.micros(timeline.entry_if_any(id, later))
+      == credited(old times, id) + meter.micros(timeline.entry_if_any(id, earlier))
   }
 
   moves = timeline.moves_between(earlier, later)
   for done, move in moves {
     invariant every id: Id {
-      before = timeline.held(id, earlier)
+      before = timeline.entry_if_any(id, earlier)
       credited(times, id) + meter.micros(replayed(moves[..done], id, before))
         == credited(old times, id) + meter.micros(before)
     }
@@ -289,11 +289,11 @@ fn credit_remaining<S: Owned + Copy + Ordered>(
 ) {
   proved require meter.order == timeline.order()
   proved require every id: Id {
-    credited(times, id) + meter.micros(timeline.held(id, now)) <= longest_micros
+    credited(times, id) + meter.micros(timeline.entry_if_any(id, now)) <= longest_micros
   }
 
   claim every id: Id {
-    credited(times, id) == credited(old times, id) + meter.micros(timeline.held(id, now))
+    credited(times, id) == credited(old times, id) + meter.micros(timeline.entry_if_any(id, now))
   }
 
   lowest_cutoff = meter.cutoffs.first() else return
@@ -303,8 +303,8 @@ fn credit_remaining<S: Owned + Copy + Ordered>(
     invariant every id: Id {
       credited(times, id)
         == credited(old times, id)
-          + if timeline.held(id, now) is some(held) and entries[..done].has(held) {
-            meter.micros(held)
+          + if timeline.entry_if_any(id, now) is some(present) and entries[..done].has(present) {
+            meter.micros(present)
           } else {
             0
           }

@@ -5,7 +5,7 @@ part proofs/take_back, proofs/timeline
 import ./period { Period }
 import ./rules { Order, Ties }
 import ./series { Series }
-import ./standings { Entry, Held, Id, Positions, Standings }
+import ./standings { Entry, EntryData, Id, Positions, Standings }
 
 // A key arrived, left or changed its score. The rows outside `disturbed` stayed exactly as they
 // were.
@@ -87,11 +87,13 @@ pub fn Timeline.has_arrived_before(self, id: Id, now: Moment) -> Bool {
 }
 
 // A key's entry at a moment. Unlike `entry_at`, this takes any id.
-pub spec fn Timeline.held(self, id: Int, time: Moment) -> Entry<S>? { entry_in(@careers, id, time) }
+pub spec fn Timeline.entry_if_any(self, id: Int, time: Moment) -> Entry<S>? {
+  entry_in(@careers, id, time)
+}
 
 // The rank that the tie rule gives a key at a moment, or none if it was absent.
 pub spec fn Timeline.counted_rank(self, id: Int, time: Moment) -> Int? {
-  @standings_at(time).counted_rank(try @held(id, time))
+  @standings_at(time).counted_rank(try @entry_if_any(id, time))
 }
 
 pub spec fn Timeline.is_in_top(self, id: Int, time: Moment, top: Int) -> Bool {
@@ -103,7 +105,7 @@ pub spec fn Timeline.micros_in_top(self, id: Int, from: Moment, until: Moment, t
   decreases max(0, (until - from).micros())
   claim 0 <= result <= max(0, (until - from).micros())
   claim if id >= @careers.size { result == 0 }
-  claim result == 0 or any time: Moment { @held(id, time) is not none }
+  claim result == 0 or any time: Moment { @entry_if_any(id, time) is not none }
 
   if until <= from { return 0 }
   @micros_in_top(id, from, until - 1us, top) + Int(@is_in_top(id, until - 1us, top))
@@ -119,16 +121,16 @@ pub fn Timeline.rank_at(self, id: Id, time: Moment) -> Int? {
 internal fn Timeline.moves_between(self, earlier: Moment, later: Moment) -> [Move<S>] {
   proved require earlier <= later
   claim every id: Id {
-    is_chain(result, id, @held(id, earlier))
-      and replayed(result, id, @held(id, earlier)) == @held(id, later)
+    is_chain(result, id, @entry_if_any(id, earlier))
+      and replayed(result, id, @entry_if_any(id, earlier)) == @entry_if_any(id, later)
   }
 
   (first, end) = (@count_moves_by(earlier), @count_moves_by(later))
   prove every id: Id {
-    is_chain(@moves[first..end], id, @held(id, earlier))
-      and replayed(@moves[first..end], id, @held(id, earlier)) == @held(id, later)
+    is_chain(@moves[first..end], id, @entry_if_any(id, earlier))
+      and replayed(@moves[first..end], id, @entry_if_any(id, earlier)) == @entry_if_any(id, later)
   } by {
-    chain_splits(@moves, first, end, id, @held(id, earlier))
+    chain_splits(@moves, first, end, id, @entry_if_any(id, earlier))
   }
 
   @moves[first..end]
@@ -178,6 +180,14 @@ pub fn Timeline.has_changed_at(self, id: Id, time: Moment) -> Bool {
   @score_at(id, time) != @careers[id].just_before(time)?.score
 }
 
+// A moment that's still getting batches may keep this many overridden moves for each needed one. So
+// recording the needed ones again adds only a fraction to the work that the overridden ones took.
+const overridden_per_needed_move = 8
+
+// It may keep this many more, so that a moment with few needed moves isn't recorded again at almost
+// every batch.
+const overridden_allowance = 100
+
 // Whether the latest moment's overridden moves should go before a batch at `now`. That means
 // recording the needed ones again, so a batch at the same moment waits until those are far fewer.
 pub fn Timeline.should_drop_overridden(self, now: Moment) -> Bool {
@@ -185,7 +195,7 @@ pub fn Timeline.should_drop_overridden(self, now: Moment) -> Bool {
   if @latest() != now { return true }
 
   needed = @moves.size - @count_moves_before(now) - @overridden
-  @overridden > 100 + 8 * needed
+  @overridden > overridden_allowance + overridden_per_needed_move * needed
 }
 
 pub fn Timeline.batch_times_from(self, from: Moment) -> [Moment] {
@@ -380,7 +390,7 @@ fn Timeline.entry_for(self, id: Id, now: Moment, score: S) -> Entry<S> {
   claim result.id == id and result.score == score
 
   if @careers[id].just_before(now) is some(earlier) and earlier.score == score { return earlier }
-  Frozen.of(Held { id, score, since: now })
+  Frozen.of(EntryData { id, score, since: now })
 }
 
 // Returns the first moment at which a key had a score, or none if it never did.

@@ -27,10 +27,10 @@ fn describe<S: Owned + Copy + Ordered>(low: S, high: S) {
 
   rank = chart.rank_at("ann", period.from) else 0
   leaders = chart.top_at(period.from, top: 1).map(row => row.key)
-    + chart.mostly_in_top(period, top: 1).map(held => held.key)
+    + chart.mostly_in_top(period, top: 1).map(tenure => tenure.key)
     + chart.always_in_top(period, top: 1)
-    + chart.ever_in_top_during([period, period], top: 1).map(held => held.key)
-    + chart.mostly_in_top_during([period, period], top: 1).map(held => held.key)
+    + chart.ever_in_top_during([period, period], top: 1).map(tenure => tenure.key)
+    + chart.mostly_in_top_during([period, period], top: 1).map(tenure => tenure.key)
     + chart.always_in_top_during([period, period], top: 1)
   has_stayed = chart.longest_stay("bo", period) == period
   Console.print("{rank} {leaders.join(" ")} {chart.history("ann", period).size} {has_stayed}")

@@ -342,9 +342,9 @@ fn expect_same_period<K: Key + Owned + Copy, S: Owned + Copy + Ordered>(
   for top in tops {
     tenures = replay.tenures(keys, top)
     expect ranking.ever_in_top(period, top) == tenures
-    expect ranking.mostly_in_top(period, top) == tenures.filter(held => held.time * 2 > length)
+    expect ranking.mostly_in_top(period, top) == tenures.filter(tenure => tenure.time * 2 > length)
     expect ranking.always_in_top(period, top)
-      == tenures.filter(held => held.time == length).map(held => held.key)
+      == tenures.filter(tenure => tenure.time == length).map(tenure => tenure.key)
     expect ranking.ever_in_top_during([period], top) == tenures
     expect ranking.mostly_in_top_during([period], top) == ranking.mostly_in_top(period, top)
     expect ranking.always_in_top_during([period], top) == ranking.always_in_top(period, top)
@@ -368,8 +368,8 @@ fn expect_same_periods<K: Key + Owned + Copy, S: Owned + Copy + Ordered>(
     tenures = Replay { period: whole.period, parts }.tenures(keys, top)
     expect ranking.ever_in_top_during(periods, top) == tenures
     expect ranking.mostly_in_top_during(periods, top)
-      == tenures.filter(held => held.time * 2 > length)
+      == tenures.filter(tenure => tenure.time * 2 > length)
     expect ranking.always_in_top_during(periods, top)
-      == tenures.filter(held => held.time == length).map(held => held.key)
+      == tenures.filter(tenure => tenure.time == length).map(tenure => tenure.key)
   }
 }

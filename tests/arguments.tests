@@ -13,11 +13,11 @@ test "the top is the best ten, unless the caller says otherwise" {
   best_ten = List.filled_by(10, i => i + 1)
   period = hours(0, 1)
   expect chart.top_at(hour(0)).map(row => row.key) == best_ten
-  expect chart.ever_in_top(period).map(held => held.key) == best_ten
-  expect chart.mostly_in_top(period).map(held => held.key) == best_ten
+  expect chart.ever_in_top(period).map(tenure => tenure.key) == best_ten
+  expect chart.mostly_in_top(period).map(tenure => tenure.key) == best_ten
   expect chart.always_in_top(period) == best_ten
-  expect chart.ever_in_top_during([period]).map(held => held.key) == best_ten
-  expect chart.mostly_in_top_during([period]).map(held => held.key) == best_ten
+  expect chart.ever_in_top_during([period]).map(tenure => tenure.key) == best_ten
+  expect chart.mostly_in_top_during([period]).map(tenure => tenure.key) == best_ten
   expect chart.always_in_top_during([period]) == best_ten
   expect chart.stays(10, period) == [period] and chart.stays(11, period).is_empty()
   expect chart.longest_stay(10, period) == period and chart.longest_stay(11, period) is none

@@ -24,8 +24,8 @@ fn adding(
   team: Text,
   period: Period,
 ) -> List<Correction<Text>> {
-  league.history(team, period).map(held => {
-    Correction { period: held.period, change: Change<Text>.set(team, held.score + points) }
+  league.history(team, period).map(earned => {
+    Correction { period: earned.period, change: Change<Text>.set(team, earned.score + points) }
   })
 }
 

@@ -180,7 +180,7 @@ pub fn Replay.tenures(self, keys: [K], top: Int) -> List<Tenure<K>> {
     if time > 0s { found.push(Tenure { key, time }) }
   }
 
-  found.sorted_by(held => -held.time)
+  found.sorted_by(tenure => -tenure.time)
 }
 
 fn is_in_top<K: Equal, S>(rows: [Row<K, S>], key: K, top: Int) -> Bool {

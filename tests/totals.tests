@@ -35,7 +35,7 @@ test "a large tie that keeps crossing the edge of the top is credited in full" {
 
   tenures = load.ever_in_top(hours(0, 3000), top: 1)
   expect tenures.size == 3000 and tenures[0] == Tenure { key: 0, time: 3000h }
-  expect tenures[1..].all(held => held.time == 1500h)
+  expect tenures[1..].all(tied => tied.time == 1500h)
 }
 
 // test/lookups.sh counts the work that these questions take.

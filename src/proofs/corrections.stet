@@ -27,7 +27,7 @@ spec fn Ranking.last_move_by(self, key: K, time: Moment) -> Moment? {
   @timeline.careers[try @ids.get(key)].last_step_by(time)
 }
 
-spec fn Ranking.has_moves(self, marks: [Mark<K>], start: Moment) -> Bool {
+spec fn Ranking.has_marks_of_moves(self, marks: [Mark<K>], start: Moment) -> Bool {
   opaque
 
   every key: K {
@@ -289,7 +289,7 @@ proof fn rewrites_give_corrected_score<K: Key + Owned + Copy, S: Owned + Copy + 
 ) {
   require ranking.accepts(corrections),
     ranking.has_edges(marks, corrections),
-    ranking.has_moves(marks, start)
+    ranking.has_marks_of_moves(marks, start)
   require every mark in marks { start <= mark.time }
   require ranking.are_rewrites_at(rewrites, marks, corrections), are_oldest_first(rewrites)
   claim rewritten(rewrites, key, time, ranking.score_left(start, key, time))
@@ -302,7 +302,7 @@ proof fn rewrites_give_corrected_score<K: Key + Owned + Copy, S: Owned + Copy + 
     score_holds_since_last_move(ranking, key, since, time)
     prove every listed in corrections {
       if listed.change.key() == key {
-        ranking.covers(listed.period, since) == ranking.covers(listed.period, time)
+        ranking.is_in_force(listed.period, since) == ranking.is_in_force(listed.period, time)
       }
     }
   } else {
@@ -311,7 +311,7 @@ proof fn rewrites_give_corrected_score<K: Key + Owned + Copy, S: Owned + Copy + 
     // The key hasn't moved since the start, so it has the score that taking back left it.
     score_holds_since_last_move(ranking, key, min(time, start - 1us), time)
     prove every listed in corrections {
-      listed.change.key() != key or not ranking.covers(listed.period, time)
+      listed.change.key() != key or not ranking.is_in_force(listed.period, time)
     }
   }
 }

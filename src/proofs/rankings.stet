@@ -75,7 +75,7 @@ pub proof fn trailing_key_never_leads(ranking: Ranking<Text>, key: Text, period:
   }
 
   claim ranking.stays(key, period, top: 1).is_empty()
-  claim every held in ranking.ever_in_top(period, top: 1) { held.key != key }
+  claim every tenure in ranking.ever_in_top(period, top: 1) { tenure.key != key }
   claim every stint in ranking.history(key, period) { stint.rank > 1 }
 
   prove every time: Moment {
@@ -123,12 +123,12 @@ pub proof fn unlisted_time_is_ignored(
     }
   }
 
-  claim every held in ours.ever_in_top_during(listed, top) {
-    if held.key == key { theirs.ever_in_top_during(listed, top).has(held) }
+  claim every tenure in ours.ever_in_top_during(listed, top) {
+    if tenure.key == key { theirs.ever_in_top_during(listed, top).has(tenure) }
   }
 
-  claim every held in ours.mostly_in_top_during(listed, top) {
-    if held.key == key { theirs.mostly_in_top_during(listed, top).has(held) }
+  claim every tenure in ours.mostly_in_top_during(listed, top) {
+    if tenure.key == key { theirs.mostly_in_top_during(listed, top).has(tenure) }
   }
 
   claim ours.always_in_top_during(listed, top).has(key)
@@ -166,7 +166,7 @@ pub spec fn Ranking.is_ahead_of_all(self, key: K, time: Moment) -> Bool {
 pub spec fn Ranking.ties_at(self, time: Moment) -> Ties { @timeline.standings_at(time).ties }
 
 spec fn Ranking.entry_at(self, key: K, time: Moment) -> standings.Entry<S>? {
-  @timeline.held(try @ids.get(key), time)
+  @timeline.entry_if_any(try @ids.get(key), time)
 }
 
 spec fn Ranking.total_micros(self, key: K, parts: [Period], top: Int) -> Int {

@@ -23,7 +23,8 @@ spec fn are_in_order<S: Owned + Copy + Ordered>(spans: [Span<S>]) -> Bool {
 }
 
 spec fn Span.admits(self, timeline: Timeline<S>, id: Id) -> Bool {
-  timeline.held(id, @period.from) is some(entry) and not precedes(timeline.order(), @cutoff, entry)
+  timeline.entry_if_any(id, @period.from) is some(entry)
+    and not precedes(timeline.order(), @cutoff, entry)
 }
 
 spec fn micros_admitted<S: Owned + Copy + Ordered>(
@@ -54,7 +55,7 @@ pub spec fn total_micros<S: Owned + Copy + Ordered>(
   top: Int,
 ) -> Int {
   claim result >= 0
-  claim result == 0 or any time: Moment { timeline.held(id, time) is not none }
+  claim result == 0 or any time: Moment { timeline.entry_if_any(id, time) is not none }
 
   periods.sum(period => timeline.micros_in_top(id, period.from, period.until, top))
 }
