@@ -43,10 +43,6 @@ spec fn Rewrite.mark<K: Key + Owned + Copy, S>(self) -> Mark<K> {
   Mark { time: @time, key: @change.key() }
 }
 
-spec fn Change.score<K, S: Copy>(self) -> S? {
-  if self is :set(_, score) { score } else { none }
-}
-
 spec fn Ranking.is_corrected(
   self,
   rewrite: Rewrite<K, S>,

@@ -148,27 +148,6 @@ pub proof fn one_listed_period_agrees(ranking: Ranking<Text>, period: Period, to
   claim ranking.always_in_top_during([period], top) == ranking.always_in_top(period, top)
 }
 
-// Whether a key has a score, and the other has a worse one or none.
-pub spec fn Ranking.is_ahead(self, key: K, other: K, time: Moment) -> Bool {
-  ours = @entry_at(key, time) else return false
-  theirs = @entry_at(other, time) else return true
-  match @timeline.order() {
-    :highest_first => ours.score > theirs.score
-    :lowest_first => ours.score < theirs.score
-  }
-}
-
-pub spec fn Ranking.is_ahead_of_all(self, key: K, time: Moment) -> Bool {
-  @entry_at(key, time) is not none
-    and every other: K { other == key or @is_ahead(key, other, time) }
-}
-
-pub spec fn Ranking.ties_at(self, time: Moment) -> Ties { @timeline.standings_at(time).ties }
-
-spec fn Ranking.entry_at(self, key: K, time: Moment) -> standings.Entry<S>? {
-  @timeline.entry_if_any(try @ids.get(key), time)
-}
-
 spec fn Ranking.total_micros(self, key: K, parts: [Period], top: Int) -> Int {
   id = @ids.get(key) else return 0
   tenure.total_micros(@timeline, id, parts, top)
