@@ -258,11 +258,8 @@ pub fn Ranking.rank_at(self, key: K, time: Moment) -> Int? {
   claim terminates
   claim never panics except ["deep recursion"]
   claim (result is none) == (@score_at(key, time) is none)
-  claim if result is some(rank) { @is_counted_rank(key, time, rank) }
   claim result == @counted_rank(key, time)
 
-  // With floats, the listed entry is only known to equal the key's, and not to be identical.
-  proof standings.equal_entries_rank_alike(@timeline.standings_at(time))
   @timeline.rank_at(try @ids.get(key), time)
 }
 

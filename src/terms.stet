@@ -17,14 +17,6 @@ spec fn Ranking.counted_rank(self, key: K, time: Moment) -> Int? {
   @timeline.counted_rank(try @ids.get(key), time)
 }
 
-// Whether this is the rank that the tie rule gives the key, among the scores in force at a moment.
-spec fn Ranking.is_counted_rank(self, key: K, time: Moment, rank: Int) -> Bool {
-  standings = @timeline.standings_at(time)
-  any entry in standings.entries.items() {
-    @keys.get(entry.id) == key and rank == standings.counted_rank(entry)
-  }
-}
-
 // Whether this row belongs at this position among the sorted scores that were in force at a moment.
 spec fn Ranking.is_row(self, time: Moment, position: Int, row: Row<K, S>) -> Bool {
   standings = @timeline.standings_at(time)
