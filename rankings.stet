@@ -1,11 +1,12 @@
 // Keeps every past state of a scored ranking, and says who stood where at any moment, and who
 // stayed near the top during a period.
 //
-// This file has the public types and calls. src/terms.stet says what their claims' terms mean.
+// This file has the public types and calls. src/terms.stet says what their claims' terms mean, and
+// src/ids.stet has the rules for ids, which settle ties.
 
 pub module
 
-part src/batches, src/corrections, src/terms
+part src/batches, src/changes, src/corrections, src/ids, src/terms
 part src/proofs/batches, src/proofs/corrections, src/proofs/rankings
 
 import ./src/history
@@ -473,62 +474,6 @@ fn Ranking.tenures(self, parts: [Period], top: Rank) -> List<Tenure<K>> {
   tenure.totals(@timeline, parts, top).map(((id, time)) => Tenure { key: @keys[id], time })
 }
 
-fn Ranking.has_arrived_before(self, key: K, now: Moment) -> Bool {
-  claim result == not @is_newcomer(key, now)
-
-  @ids.get(key) is some(id) and @timeline.has_arrived_before(id, now)
-}
-
-fn Ranking.set_score(edit self, key: K, now: Moment, score: S?) {
-  proved require @latest() == now and score == score
-  proved require score is none
-    or not @is_newcomer(key, now)
-    or (@ids.get(key) is some(id) and @are_new_from(id, now))
-  claim @latest() == now and @continues(old self, now) and @keys == old @keys
-  claim identical(@ids, old @ids)
-  claim @timeline.batch_times == old @timeline.batch_times
-  claim every other: K {
-    every time: Moment {
-      @score_at(other, time)
-        == if other == key and time >= now { score } else { (old self).score_at(other, time) }
-    }
-  }
-
-  id = @ids.get(key) else return
-  spec before = @timeline.careers
-  @timeline.set_score(id, now, score)
-  proof timeline.arrivals_stay_in_order(before, @timeline.careers, id, now)
-}
-
-fn Ranking.give_new_id(edit self, key: K) {
-  proved require every time: Moment { @score_at(key, time) is none }
-  claim @keys == old @keys + [key] and @ids.get(key) == @keys.size - 1
-  claim every other: K { other == key or @ids.get(other) == (old @ids).get(other) }
-  claim @latest() == (old self).latest() and every now: Moment { @continues(old self, now) }
-  claim @timeline.batch_times == old @timeline.batch_times
-  claim every other: K {
-    every time: Moment { @score_at(other, time) == (old self).score_at(other, time) }
-  }
-
-  @ids[key] = @timeline.add_id()
-  @keys.push(key)
-}
-
-// This changes no answer. It frees the keys that only came in batches that were taken back.
-fn Ranking.drop_unused_ids(edit self) {
-  claim every now: Moment { (old self).continues(self, now) }
-  claim @timeline.batch_times == old @timeline.batch_times
-  claim every key: K {
-    every time: Moment { @score_at(key, time) == (old self).score_at(key, time) }
-  }
-
-  @timeline.drop_unused_ids()
-
-  kept = @timeline.careers.size
-  for key in @keys[kept..] { @ids.swap_remove(key) }
-  @keys.truncate(kept)
-}
-
 // Frees the room of so many changes that were taken back, unless that would copy a longer past.
 fn Ranking.free_room_of(edit self, count: Int) {
   claim identical(@keys, old @keys) and identical(@timeline, old @timeline)
@@ -539,9 +484,4 @@ fn Ranking.free_room_of(edit self, count: Int) {
   @keys.shrink_to_fit()
   @ids.shrink_to_fit()
   @timeline.free_spare_room()
-}
-
-// A NaN is neither better nor worse than any score, so it has no place in the order.
-fn has_nan<K, S: Ordered>(change: Change<K, S>) -> Bool {
-  change is :set(_, score) and score != score
 }

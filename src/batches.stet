@@ -109,47 +109,6 @@ fn Ranking.only_restores(self, turn: Turn, changes: [Change<K, S>], now: Moment)
     and @timeline.has_arrived_before(id, now)
 }
 
-// Returns an id from which all are held by newcomers that have a turn.
-fn Ranking.first_reusable_id(self, turns: Map<K, Turn>, now: Moment) -> Id {
-  claim result <= @keys.size and @are_new_from(result, now)
-  claim every id in result..@keys.size { turns.has(@keys[id]) }
-
-  for id, key in reverse @keys {
-    if arrival(@timeline.careers[id]) != now or not turns.has(key) { return id + 1 }
-  }
-
-  0
-}
-
-// A newcomer goes after the others, so that a score which never takes effect can't win it a tie.
-// That takes a new id, unless the one that it holds is at least `least_id`.
-fn Ranking.apply(edit self, now: Moment, change: Change<K, S>, edit least_id: Id) {
-  proved require @latest() == now and not has_nan(change)
-  proved require least_id <= @keys.size and @are_new_from(least_id, now)
-  claim @latest() == now and @continues(old self, now)
-  claim @timeline.batch_times == old @timeline.batch_times
-  claim least_id <= @keys.size and @are_new_from(least_id, now)
-  claim @has_ids_after(change, old self, now, old least_id, least_id)
-  claim every key: K {
-    every time: Moment {
-      before = (old self).score_at(key, time)
-      @score_at(key, time) == if time >= now { change.outcome(key, before) } else { before }
-    }
-  }
-
-  if change is :set(key, _) and not @has_arrived_before(key, now) {
-    if @ids.get(key) is some(id) and id >= least_id {
-      least_id = id + 1
-    } else {
-      @set_score(key, now, none)
-      @give_new_id(key)
-      least_id = @keys.size
-    }
-  }
-
-  @set_score(change.key(), now, change.new_score())
-}
-
 // Records the latest moment again, with just the changes that counted. Its order then shares all
 // that it can with the one before. This changes no answer, though it may renumber the newcomers.
 fn Ranking.drop_overridden(edit self) {
@@ -188,18 +147,4 @@ fn Ranking.real_changes(self, latest: Moment) -> List<Change<K, S>> {
   changes = ids.map(id => change_to(@keys[id], @timeline.score_at(id, latest)))
   proof changed_ids_give_real_changes(self, ids, changes, latest)
   changes
-}
-
-fn change_to<K: Copy, S: Copy>(key: K, score: S?) -> Change<K, S> {
-  if score is some(value) { :set(key, value) } else { :remove(key) }
-}
-
-fn Change.key(self) -> read K {
-  match self {
-    :set(key, _) | :remove(key) => key
-  }
-}
-
-fn Change.new_score<K, S: Copy>(self) -> S? {
-  if self is :set(_, score) { score } else { none }
 }

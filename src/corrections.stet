@@ -7,9 +7,9 @@ part of rankings
 // A moment at which a key's corrected score may change.
 data Mark<K> { time: Moment, key: K }
 
-// A change in the corrected past. Keys that first appear together do so in the order of their
-// turns.
-data Rewrite<K, S> { time: Moment, change: Change<K, S>, turn: Int }
+// A change in the corrected past. Keys that first appear together do so in order of
+// `seniority`, lowest first.
+data Rewrite<K, S> { time: Moment, change: Change<K, S>, seniority: Int }
 
 // What a list of corrections says about one key, by their indexes in that list.
 data Patch {
@@ -79,15 +79,8 @@ fn Ranking.rewrite_at(
     change_to(mark.key, @score_at(mark.key, mark.time))
   }
 
-  // The keys that had already appeared keep their order, and the others follow in the list's.
-  turn = @id_by(mark.key, mark.time) else (@keys.size + (patch?.debut else corrections.size))
-  Rewrite { time: mark.time, change, turn }
-}
-
-// Returns a key's id, if it had appeared by a moment.
-fn Ranking.id_by(self, key: K, time: Moment) -> Id? {
-  id = try @ids.get(key)
-  if (try arrival(@timeline.careers[id])) <= time { id } else { none }
+  seniority = @corrected_seniority(mark.key, mark.time, patch?.debut else corrections.size)
+  Rewrite { time: mark.time, change, seniority }
 }
 
 fn patches_of<K: Key + Owned + Copy, S: Owned + Copy + Ordered>(
@@ -235,7 +228,7 @@ fn Ranking.replay(edit self, moments: [Moment], rewrites: [Rewrite<K, S>]) {
   prove next == rewrites.size and identical(rewrites[..next], rewrites)
 }
 
-// Puts a batch's newcomers last, by their turns. The other changes stay in the order in which they
+// Puts a batch's newcomers last, by seniority. The other changes stay in the order in which they
 // were recorded, since that decides which rows their moves disturb.
 fn Ranking.in_turn(self, batch: [Rewrite<K, S>], now: Moment) -> List<Change<K, S>> {
   claim are_changes_of(result, batch)
@@ -244,7 +237,7 @@ fn Ranking.in_turn(self, batch: [Rewrite<K, S>], now: Moment) -> List<Change<K, 
     .sorted_by(rewrite => if @has_arrived_before(rewrite.change.key(), now) {
       -1
     } else {
-      rewrite.turn
+      rewrite.seniority
     })
     .map(rewrite => rewrite.change)
 }

@@ -5,7 +5,7 @@ part proofs/disturbed, proofs/standings
 import ./rules { Order, Rank, Ties }
 import ./sequence { Sequence }
 
-// Stands for a key. Keys are numbered in the order of their first scores that took effect.
+// Stands for a key. Keys are numbered by seniority, as ids.stet explains.
 pub type Id = Size
 
 // A key's score, and the moment from which it has held that score without a break. It's never a

@@ -153,14 +153,16 @@ spec fn Ranking.has_seniority_after(
     every other: K {
       if @has_scored(key) and @has_scored(other) {
         @scored_before(key, other)
-          == (earlier.place_after(changes, now, key) < earlier.place_after(changes, now, other))
+          == (earlier.seniority_after(changes, now, key)
+            < earlier.seniority_after(changes, now, other))
       }
     }
   }
 }
 
-// A newcomer goes to the end whenever its score changes, and any other key keeps its place.
-spec fn Ranking.place_after(self, changes: [Change<K, S>], now: Moment, key: K) -> Int {
+// A number that gives a key its place in that order. A newcomer goes to the end whenever its score
+// changes, and any other key stays where it is.
+spec fn Ranking.seniority_after(self, changes: [Change<K, S>], now: Moment, key: K) -> Int {
   if @is_newcomer(key, now) and turn_of(changes, key, @score_at(key, now)) is some(turn) {
     @keys.size + turn
   } else {
@@ -168,7 +170,8 @@ spec fn Ranking.place_after(self, changes: [Change<K, S>], now: Moment, key: K) 
   }
 }
 
-// The index of the last change that alters a key's score, given the one that it had before them.
+// A key's turn is the index of the last change that alters its score, given the one that it had
+// before them.
 spec fn turn_of<K: Key + Owned + Copy, S: Owned + Copy + Ordered>(
   changes: [Change<K, S>],
   key: K,

@@ -206,13 +206,13 @@ proof fn deciding_gives_seniority<K: Key + Owned + Copy, S: Owned + Copy + Order
 
   prove every key: K {
     if after.has_scored(key) {
-      place = before.place_after(changes, now, key)
+      seniority = before.seniority_after(changes, now, key)
       after.ids.get(key) is some(id)
-        and if place < before.keys.size {
-          id == place and id < first
+        and if seniority < before.keys.size {
+          id == seniority and id < first
         } else {
           first <= id and any index in indexes {
-            before.keys.size + index == place
+            before.keys.size + index == seniority
               and changes[index].key() == key
               and before.is_debut(changes[index], now)
           }
@@ -223,13 +223,15 @@ proof fn deciding_gives_seniority<K: Key + Owned + Copy, S: Owned + Copy + Order
   // An importer needs this step if its scores are tuples with a float.
   prove every a: K {
     every b: K {
-      (ours, theirs) = (before.place_after(changes, now, a), before.place_after(changes, now, b))
+      (ours, theirs) =
+        (before.seniority_after(changes, now, a), before.seniority_after(changes, now, b))
       if after.has_scored(a) and after.has_scored(b) {
         after.scored_before(a, b) == (ours < theirs)
       }
     }
   } by {
-    (ours, theirs) = (before.place_after(changes, now, a), before.place_after(changes, now, b))
+    (ours, theirs) =
+      (before.seniority_after(changes, now, a), before.seniority_after(changes, now, b))
     (turn, other) = (ours - before.keys.size, theirs - before.keys.size)
     debuts_go_by_turn(before, after, changes, indexes, now, first, end, turn, other)
     debuts_go_by_turn(before, after, changes, indexes, now, first, end, other, turn)
@@ -375,11 +377,11 @@ proof fn real_changes_give_seniority<K: Key + Owned + Copy, S: Owned + Copy + Or
 
   prove every key: K {
     if whole.has_scored(key) {
-      place = cut.place_after(changes, now, key)
+      seniority = cut.seniority_after(changes, now, key)
       if whole.is_newcomer(key, now) {
-        changes.get(place - cut.keys.size) is some(change) and change.key() == key
+        changes.get(seniority - cut.keys.size) is some(change) and change.key() == key
       } else {
-        whole.ids.get(key) == place and place < cut.keys.size
+        whole.ids.get(key) == seniority and seniority < cut.keys.size
       }
     }
   } by {
@@ -477,7 +479,7 @@ proof fn renumbering_keeps_outcome<K: Key + Owned + Copy, S: Owned + Copy + Orde
   prove every key: K {
     if after.has_scored(key) {
       (ours, theirs) =
-        (before.place_after(changes, now, key), original.place_after(changes, now, key))
+        (before.seniority_after(changes, now, key), original.seniority_after(changes, now, key))
       if ours < before.keys.size {
         before.has_scored(key) and before.ids.get(key) == ours and original.ids.get(key) == theirs
       } else {
