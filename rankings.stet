@@ -6,8 +6,8 @@
 
 pub module
 
-part src/batches, src/changes, src/corrections, src/ids, src/terms
-part src/proofs/batches, src/proofs/corrections, src/proofs/rankings
+part src/batches, src/changes, src/corrections, src/ids, src/rewriting, src/terms
+part src/proofs/batches, src/proofs/corrections, src/proofs/rankings, src/proofs/rewriting
 
 import ./src/history
 import ./src/overlaps { Layer }
@@ -472,16 +472,4 @@ fn Ranking.tenures(self, parts: [Period], top: Rank) -> List<Tenure<K>> {
   claim @are_longest_first(result)
 
   tenure.totals(@timeline, parts, top).map(((id, time)) => Tenure { key: @keys[id], time })
-}
-
-// Frees the room of so many changes that were taken back, unless that would copy a longer past.
-fn Ranking.free_room_of(edit self, count: Int) {
-  claim identical(@keys, old @keys) and identical(@timeline, old @timeline)
-  claim every key: K { @ids.get(key) == (old @ids).get(key) }
-
-  if @timeline.move_count() > count { return }
-
-  @keys.shrink_to_fit()
-  @ids.shrink_to_fit()
-  @timeline.free_spare_room()
 }

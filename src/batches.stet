@@ -116,33 +116,25 @@ fn Ranking.drop_overridden(edit self) {
 
   latest = @latest() else return
   changes = @real_changes(latest)
-  dropped = @timeline.overridden
-
-  @take_back(latest)
-  @free_room_of(dropped)
+  @clear_from(latest, count: @timeline.overridden)
   spec cut = self
-  prove every key: K {
-    every time: Moment {
-      @score_at(key, time) == (old self).score_left(latest, key, time)
-    }
-  } by {
-    cut_leaves_score(old self, self, latest, key, time)
-  }
-
   @add_batch(latest, changes)
 
   proof real_changes_give_scores(old self, cut, self, changes, latest)
   proof real_changes_give_seniority(old self, cut, self, changes, latest)
 }
 
-// Returns a change for each key whose score changed at the latest moment. The newcomers go last,
-// and keep their order.
+// Returns a change for each key whose score changed at the latest moment.
 fn Ranking.real_changes(self, latest: Moment) -> List<Change<K, S>> {
   claim @are_real_changes(result, latest)
   claim never panics
 
-  ids = @timeline.changed_at(latest)
-    .sorted_by(id => if @timeline.has_arrived_before(id, latest) { -1 } else { id })
+  ids = newcomers_last(
+    @timeline.changed_at(latest),
+    is_newcomer: id => not @timeline.has_arrived_before(id, latest),
+    seniority_of: id => id,
+  )
+
   prove every id in ids { id < @keys.size and @timeline.has_changed_at(id, latest) }
   changes = ids.map(id => change_to(@keys[id], @timeline.score_at(id, latest)))
   proof changed_ids_give_real_changes(self, ids, changes, latest)

@@ -167,17 +167,8 @@ fn Ranking.rewrite_from(edit self, start: Moment, moments: [Moment], rewrites: [
     @has_rules_of(old self, time) and (start <= time or @agrees_at(old self, time))
   }
 
-  @take_back(start)
+  @clear_from(start, count: rewrites.size + moments.size)  // The corrected past may be far smaller.
   proof continuing_agrees(old self, self, start)
-  prove every key: K {
-    every time: Moment {
-      @score_at(key, time) == (old self).score_left(start, key, time)
-    }
-  } by {
-    cut_leaves_score(old self, self, start, key, time)
-  }
-
-  @free_room_of(rewrites.size + moments.size)  // The corrected past may be far smaller.
   @replay(moments, rewrites)
 }
 
@@ -199,7 +190,7 @@ fn Ranking.replay(edit self, moments: [Moment], rewrites: [Rewrite<K, S>]) {
     end = rewrites.partition_point(rewrite => rewrite.time <= now)
     prove every i, rewrite in rewrites { (i < end) == (rewrite.time <= now) }
     prove next <= end and every rewrite in rewrites[next..end] { rewrite.time == now }
-    changes = @in_turn(rewrites[next..end], now)
+    changes = @changes_of(rewrites[next..end], now)
     spec before = self
     @add_batch(now, changes)
 
@@ -228,16 +219,15 @@ fn Ranking.replay(edit self, moments: [Moment], rewrites: [Rewrite<K, S>]) {
   prove next == rewrites.size and identical(rewrites[..next], rewrites)
 }
 
-// Puts a batch's newcomers last, by seniority. The other changes stay in the order in which they
-// were recorded, since that decides which rows their moves disturb.
-fn Ranking.in_turn(self, batch: [Rewrite<K, S>], now: Moment) -> List<Change<K, S>> {
+// Returns the changes of one moment's rewrites, in the order in which to record them.
+fn Ranking.changes_of(self, batch: [Rewrite<K, S>], now: Moment) -> List<Change<K, S>> {
   claim are_changes_of(result, batch)
 
-  batch
-    .sorted_by(rewrite => if @has_arrived_before(rewrite.change.key(), now) {
-      -1
-    } else {
-      rewrite.seniority
-    })
-    .map(rewrite => rewrite.change)
+  ordered = newcomers_last(
+    batch,
+    is_newcomer: rewrite => not @has_arrived_before(rewrite.change.key(), now),
+    seniority_of: rewrite => rewrite.seniority,
+  )
+
+  ordered.map(rewrite => rewrite.change)
 }

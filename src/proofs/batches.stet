@@ -338,13 +338,6 @@ proof fn changed_ids_give_real_changes<K: Key + Owned + Copy, S: Owned + Copy + 
   }
 }
 
-// Whether this is another ranking without its batch at a moment.
-spec fn Ranking.is_cut_from(self, whole: Ranking<K, S>, now: Moment) -> Bool {
-  every key: K {
-    every time: Moment { @score_at(key, time) == whole.score_left(now, key, time) }
-  }
-}
-
 proof fn real_changes_give_scores<K: Key + Owned + Copy, S: Owned + Copy + Ordered>(
   whole: Ranking<K, S>,
   cut: Ranking<K, S>,
