@@ -342,7 +342,7 @@ pub fn Ranking.stays(self, key: K, period: Period, top: Rank = 10) -> List<Perio
   }
 
   id = @ids.get(key) else return []
-  tenure.stays(@timeline, id, period, top)
+  history.stays(@timeline, id, period, top)
 }
 
 // Returns the longest of a key's stays, and the earliest of those if several are as long.

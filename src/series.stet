@@ -41,13 +41,11 @@ pub fn Series.just_before(self, time: Moment) -> read T {
   @after_steps(count)
 }
 
-pub fn Series.next_step_after(self, time: Moment) -> Moment? { @steps.get(@steps_by(time))?.since }
-
 pub fn Series.first_step_where(self, passes: pure fn(T) -> Bool) -> read Step<T>? {
   @steps.first_where(step => passes(step.value))
 }
 
-fn Series.after_steps(self, count: Int) -> read T {
+internal fn Series.after_steps(self, count: Int) -> read T {
   if count == 0 { @initial } else { @steps[count - 1].value }
 }
 

@@ -3,61 +3,11 @@
 part proofs/tenure
 
 import ./meter { Meter }
-import ./period { Period, are_apart, are_successive, covers, micros_before }
+import ./period { Period, are_successive, micros_before }
 import ./prefix_sums { longest_micros }
 import ./rules { Rank }
-import ./standings {
-  Entry, Id, Positions, Standings, equal_entries_rank_alike, precedes, same_rows_have_same_top,
-}
+import ./standings { Entry, Id, equal_entries_rank_alike, precedes }
 import ./timeline { Timeline, replayed }
-
-// Returns a key's unbroken stays in the top, oldest first.
-pub fn stays<S: Owned + Copy + Ordered>(
-  timeline: Timeline<S>,
-  id: Id,
-  period: Period,
-  top: Rank,
-) -> List<Period> {
-  require id < timeline.careers.size
-  claim are_stays(result, timeline, id, period.from, period.until, top)
-
-  var found = List<Period>(), rest = period, horizon = period.from
-  while not rest.is_empty() {
-    decreases rest.length().micros()
-    invariant period.from <= rest.from and rest.until == period.until and horizon <= period.until
-    invariant are_stays(found, timeline, id, period.from, rest.from, top)
-
-    entry = timeline.entry_at(id, rest.from) else {
-      next_step = timeline.careers[id].next_step_after(rest.from) else break
-      rest.from = min(next_step, rest.until)
-      continue
-    }
-
-    // A key can leave without disturbing the top, so the scan has to be told where to stop.
-    if horizon <= rest.from { horizon = timeline.soon_after_leaving(id, rest) }
-    (span, standings, _) = steady_top(timeline, Period { ..rest, until: horizon }, top)
-    if standings.rank_of(entry) <= top { add_stay(edit found, span) }
-    rest.from = span.until
-  }
-
-  found
-}
-
-// Adds a stay, or lengthens the last one if this only continues it.
-fn add_stay(edit found: List<Period>, next: Period) {
-  proved require are_apart(found) and not next.is_empty()
-  proved require every stay in found { stay.until <= next.from }
-  claim are_apart(found) and every stay in found { stay.until <= next.until }
-  claim every time: Moment {
-    covers(found, time) == (covers(old found, time) or next.has(time))
-  }
-
-  if edit found.last() is some(last) and last.until == next.from {
-    last.until = next.until
-  } else {
-    found.push(next)
-  }
-}
 
 // Returns the total time in the top of each key that was ever there, longest first.
 pub fn totals<S: Owned + Copy + Ordered>(
@@ -179,7 +129,7 @@ fn cutoff_spans<S: Owned + Copy + Ordered>(
         == timeline.micros_in_top(id, period.from, rest.from, top)
     }
 
-    (steady, standings, edge) = steady_top(timeline, rest, top)
+    (steady, standings, edge) = timeline.steady_top(rest, top)
     prove every id: Id {
       timeline.micros_in_top(id, period.from, steady.until, top)
         == timeline.micros_in_top(id, period.from, rest.from, top)
@@ -316,38 +266,4 @@ fn credit_remaining<S: Owned + Copy + Ordered>(
 
 fn credit(edit times: Map<Id, Duration>, id: Id, time: Duration) {
   if time != 0s { times.get_or_insert(id, 0s) += time }
-}
-
-// Returns the start of a period, up to the first move that may have changed who is in the top. With
-// it come the standings at its start, and the number of entries in the top.
-fn steady_top<S: Owned + Copy + Ordered>(
-  timeline: Timeline<S>,
-  period: Period,
-  top: Rank,
-) -> (Period, read Standings<S>, Size) {
-  claim result.0.from == period.from and result.0.until <= period.until
-  claim result.0.is_empty() == period.is_empty()
-  claim every time: Moment {
-    every id: Id {
-      if result.0.has(time) {
-        timeline.is_in_top(id, time, top) == timeline.is_in_top(id, period.from, top)
-      }
-    }
-  }
-
-  claim identical(result.1, timeline.standings_at(period.from)) and result.1.is_edge(result.2, top)
-
-  standings = timeline.standings_at(period.from)
-  edge = standings.count_in_top(top)
-
-  // The first row outside the top is watched too, since nobody can join unless it or one above
-  // changes.
-  span = timeline.quiet_start(period, Positions { first: 0, end: edge + 1 })
-  prove every time: Moment {
-    if span.has(time) { standings.has_same_top(timeline.standings_at(time), top) }
-  } by {
-    same_rows_have_same_top(standings, timeline.standings_at(time), edge, top)
-  }
-
-  (span, standings, edge)
 }

@@ -3,9 +3,9 @@
 part proofs/take_back, proofs/timeline
 
 import ./period { Period }
-import ./rules { Order, Ties }
+import ./rules { Order, Rank, Ties }
 import ./series { Series }
-import ./standings { Entry, EntryData, Id, Positions, Standings }
+import ./standings { Entry, EntryData, Id, Positions, Standings, same_rows_have_same_top }
 
 // A key arrived, left or changed its score. The rows outside `disturbed` stayed exactly as they
 // were.
@@ -234,25 +234,80 @@ pub fn Timeline.quiet_start(self, period: Period, watched: Positions) -> Period 
   period
 }
 
+// Returns the start of a period, up to the first move that may have changed who is in the top. With
+// it come the standings at its start, and the number of entries in the top.
+pub fn Timeline.steady_top(self, period: Period, top: Rank) -> (Period, read Standings<S>, Size) {
+  claim result.0.from == period.from and result.0.until <= period.until
+  claim result.0.is_empty() == period.is_empty()
+  claim every time: Moment {
+    every id: Id {
+      if result.0.has(time) {
+        @is_in_top(id, time, top) == @is_in_top(id, period.from, top)
+      }
+    }
+  }
+
+  claim identical(result.1, @standings_at(period.from)) and result.1.is_edge(result.2, top)
+
+  standings = @standings_at(period.from)
+  edge = standings.count_in_top(top)
+
+  // The first row outside the top is watched too, since nobody can join unless it or one above
+  // changes.
+  span = @quiet_start(period, Positions { first: 0, end: edge + 1 })
+  prove every time: Moment {
+    if span.has(time) { standings.has_same_top(@standings_at(time), top) }
+  } by {
+    same_rows_have_same_top(standings, @standings_at(time), edge, top)
+  }
+
+  (span, standings, edge)
+}
+
+// Returns the rest of a period from the first moment at which a key is present, and its entry at
+// that moment. Returns none if it's absent throughout.
+internal fn Timeline.skip_absence(self, id: Id, period: Period) -> (Period, Entry<S>)? {
+  proved require id < @careers.size
+  claim if result is some((rest, entry)) {
+    period.from <= rest.from < rest.until == period.until and @entry_at(id, rest.from) == entry
+  }
+
+  claim every time: Moment {
+    if period.has(time) and @entry_at(id, time) is not none {
+      result is some((rest, _)) and rest.has(time)
+    }
+  }
+
+  if period.is_empty() { return none }
+
+  career = @careers[id]
+  count = career.steps_by(period.from)
+  if career.after_steps(count) is some(entry) { return (period, entry) }
+
+  back = try career.steps[count..].first_where(step => step.value is not none)
+  if back.since >= period.until { return none }
+  (Period { ..period, from: back.since }, try back.value)
+}
+
 // Scanning this many moves takes about as long as looking up the standings again.
 const moves_per_lookup = 256
 
-// Returns a moment that's a few moves after a key next leaves, or the period's end if that's
-// sooner. It's not the very moment, so that a scan needn't start again after each brief absence.
-internal fn Timeline.soon_after_leaving(self, id: Id, period: Period) -> Moment {
+// Returns the start of a period, up to a few moves after a key next leaves. It doesn't stop at the
+// very moment, so that a scan needn't start again after each brief absence.
+internal fn Timeline.until_soon_after_leaving(self, id: Id, period: Period) -> Period {
   proved require id < @careers.size and not period.is_empty()
-  claim period.from < result <= period.until
+  claim result.from == period.from < result.until <= period.until
 
   career = @careers[id]
   for step in career.steps[career.steps_by(period.from)..] {
     if step.since >= period.until { break }
     if step.value is none {
       later = @moves.get(@count_moves_before(step.since) + moves_per_lookup) else break
-      return min(later.time, period.until)
+      return Period { ..period, until: min(later.time, period.until) }
     }
   }
 
-  period.until
+  period
 }
 
 fn Timeline.count_moves_before(self, time: Moment) -> Size {

@@ -1,20 +1,6 @@
-// The terms and lemmas of the proofs about stays and time in the top.
+// The terms and lemmas of the proofs about time in the top.
 
 part of tenure
-
-// Whether these periods cover just the moments between two others when a key was in the top.
-spec fn are_stays<S: Owned + Copy + Ordered>(
-  found: [Period],
-  timeline: Timeline<S>,
-  id: Id,
-  from: Moment,
-  until: Moment,
-  top: Rank,
-) -> Bool {
-  are_apart(found) and (every stay in found { stay.until <= until }) and every time: Moment {
-    covers(found, time) == (from <= time < until and timeline.is_in_top(id, time, top))
-  }
-}
 
 spec fn are_in_order<S: Owned + Copy + Ordered>(spans: [Span<S>]) -> Bool {
   every j, span in spans {
