@@ -16,8 +16,8 @@ import ./src/rules
 import ./src/sequence
 import ./src/series { Series }
 import ./src/standings { Id }
-import ./src/tenure
 import ./src/timeline { Timeline, are_in_order_of_arrival, arrival }
+import ./src/totals
 
 pub type Order = rules.Order
 pub type Period = periods.Period
@@ -471,5 +471,5 @@ fn Ranking.tenures(self, parts: [Period], top: Rank) -> List<Tenure<K>> {
 
   claim @are_longest_first(result)
 
-  tenure.totals(@timeline, parts, top).map(((id, time)) => Tenure { key: @keys[id], time })
+  totals.times_in_top(@timeline, parts, top).map(((id, time)) => Tenure { key: @keys[id], time })
 }

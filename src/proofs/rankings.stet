@@ -150,7 +150,7 @@ pub proof fn one_listed_period_agrees(ranking: Ranking<Text>, period: Period, to
 
 spec fn Ranking.total_micros(self, key: K, parts: [Period], top: Int) -> Int {
   id = @ids.get(key) else return 0
-  tenure.total_micros(@timeline, id, parts, top)
+  totals.total_micros(@timeline, id, parts, top)
 }
 
 proof fn time_counts_every_moment<K: Key + Owned + Copy, S: Owned + Copy + Ordered>(

@@ -1,6 +1,6 @@
 // The terms and lemmas of the proofs about time in the top.
 
-part of tenure
+part of totals
 
 spec fn are_in_order<S: Owned + Copy + Ordered>(spans: [Span<S>]) -> Bool {
   every j, span in spans {
@@ -33,6 +33,23 @@ spec fn micros_waiting<S: Owned + Copy + Ordered>(
   runs.sum(run => micros_admitted(run.value, timeline, id))
 }
 
+// A key's time so far, whether it has been credited or is still waiting.
+spec fn Tally.micros(self, timeline: Timeline<S>, id: Id) -> Int {
+  credited(@times, id) + micros_waiting(@runs.entry_list(), timeline, id)
+}
+
+// Whether each run is in order, and nobody has been credited with less than nothing.
+spec fn Tally.is_sound(self) -> Bool {
+  (every _, run in @runs { are_in_order(run) }) and every id: Id { credited(@times, id) >= 0 }
+}
+
+// Whether all the spans that are waiting are over by a moment.
+spec fn Tally.ends_by(self, end: Moment) -> Bool {
+  every _, run in @runs {
+    every span in run { span.period.until <= end }
+  }
+}
+
 // Adds up a key's time in the top during each of the periods.
 pub spec fn total_micros<S: Owned + Copy + Ordered>(
   timeline: Timeline<S>,
@@ -44,6 +61,14 @@ pub spec fn total_micros<S: Owned + Copy + Ordered>(
   claim result == 0 or any time: Moment { timeline.entry_if_any(id, time) is not none }
 
   periods.sum(period => timeline.micros_in_top(id, period.from, period.until, top))
+}
+
+spec fn are_longest_first(times: [(Id, Duration)]) -> Bool {
+  every j, (id, time) in times {
+    every i in 0..j {
+      times[i].1 > time or (times[i].1 == time and times[i].0 < id)
+    }
+  }
 }
 
 spec fn credited(times: Map<Id, Duration>, id: Id) -> Int { (times.get(id) else 0s).micros() }

@@ -1,83 +1,67 @@
-// Works out who was in the top during some periods, and for how long.
+// Credits spans to the keys that were in the top during them.
+//
+// That takes a meter, which visits the whole top once, and every move from its first span to its
+// last. So several periods share one where that's less work, and their spans wait for it in a run.
 
-part proofs/tenure
+part of totals
 
-import ./meter { Meter }
-import ./period { Period, are_successive, micros_before }
-import ./prefix_sums { longest_micros }
-import ./rules { Rank }
-import ./standings { Entry, Id, equal_entries_rank_alike, precedes }
-import ./timeline { Timeline, replayed }
-
-// Returns the total time in the top of each key that was ever there, longest first.
-pub fn totals<S: Owned + Copy + Ordered>(
-  timeline: Timeline<S>,
-  periods: [Period],
-  top: Rank,
-) -> List<(Id, Duration)> {
-  require are_successive(periods)
-  claim every (id, time) in result {
-    id < timeline.careers.size and 0 < time.micros() == total_micros(timeline, id, periods, top)
-  }
-
-  claim every id: Id {
-    if total_micros(timeline, id, periods, top) > 0 {
-      any (listed, _) in result { listed == id }
-    }
-  }
-
-  claim every j, (id, time) in result {
-    every i in 0..j {
-      result[i].1 > time or (result[i].1 == time and result[i].0 < id)
-    }
-  }
-
-  // A meter visits the whole top once, and every move from its first span to its last. So periods
-  // share one where that's less work. They wait for it in runs, by the size of their tops, so that
-  // a period with a small top neither interrupts the run of a huge tie nor is slowed by it.
-  var times = Map<Id, Duration>(), runs = Map<Int, List<Span<S>>>()
-  for done, period in periods {
-    invariant every _, run in runs {
-      are_in_order(run)
-        and every span in run { done > 0 and span.period.until <= periods[done - 1].until }
-    }
-
-    invariant every id: Id {
-      credited(times, id) >= 0
-        and credited(times, id) + micros_waiting(runs.entry_list(), timeline, id)
-          == total_micros(timeline, id, periods[..done], top)
-          <= if done == 0 { 0 } else { micros_before(periods[done - 1].until) }
-    }
-
-    spans = cutoff_spans(timeline, period, top)
-    size = spans.max_by(span => span.size)?.size else continue
-    edit run = runs.get_or_insert(size.bit_width(), [])
-    if not is_worth_joining(timeline, run, spans, size) {
-      add_up(edit times, timeline, run)
-      run.clear()
-    }
-
-    run.append(spans)
-  }
-
-  for _, run in runs {
-    invariant every id: Id {
-      credited(times, id) >= 0
-        and credited(times, id) + micros_waiting(_rest.entry_list(), timeline, id)
-          == total_micros(timeline, id, periods, top)
-    }
-
-    add_up(edit times, timeline, run)
-  }
-
-  times.retain((_, time) => time > 0s)
-  times.map((id, time) => (id, time)).sorted_by(((id, time)) => (-time, id))
+type Tally<S: Owned + Copy + Ordered> {
+  times: Map<Id, Duration> = Map(),       // What has been credited so far.
+  runs: Map<Int, List<Span<S>>> = Map(),  // What's waiting, by `size_class`.
 }
 
-// A period in which the top didn't change, the last entry that was in it, and how many there were.
-data Span<S: Owned + Copy + Ordered> { period: Period, cutoff: Entry<S>, size: Size }
+// Adds the spans of one period, which is later than those before it.
+fn Tally.add(edit self, timeline: Timeline<S>, take spans: List<Span<S>>) {
+  proved require are_in_order(spans) and every span in spans { @ends_by(span.period.from) }
+  proved require @is_sound() and every id: Id {
+    @micros(timeline, id) + micros_admitted(spans, timeline, id) <= longest_micros
+  }
 
-// A top of this size takes about as long to visit as the moves do to count.
+  claim @is_sound() and every id: Id {
+    @micros(timeline, id)
+      == (old self).micros(timeline, id) + micros_admitted(old spans, timeline, id)
+  }
+
+  claim every end: Moment {
+    if (old self).ends_by(end) and every span in old spans { span.period.until <= end } {
+      @ends_by(end)
+    }
+  }
+
+  size = spans.max_by(span => span.size)?.size else return
+  edit run = @runs.get_or_insert(size_class(size), [])
+  if not is_worth_joining(timeline, run, spans, size) {
+    add_up(edit @times, timeline, run)
+    run.clear()
+  }
+
+  run.append(spans)
+}
+
+// Credits the runs that are still waiting, and returns each key's total.
+fn Tally.finish(take self, timeline: Timeline<S>) -> Map<Id, Duration> {
+  proved require @is_sound() and every id: Id { @micros(timeline, id) <= longest_micros }
+  claim every id: Id { credited(result, id) == (old self).micros(timeline, id) }
+
+  for _, run in @runs {
+    invariant every id: Id {
+      credited(@times, id) >= 0
+        and credited(@times, id) + micros_waiting(_rest.entry_list(), timeline, id)
+          == (old self).micros(timeline, id)
+    }
+
+    add_up(edit @times, timeline, run)
+  }
+
+  @times
+}
+
+// Periods only share a run if their tops are within a factor of two in size, so that one with a
+// small top neither interrupts the run of a huge tie nor is slowed by it.
+fn size_class(top_size: Size) -> Int { top_size.bit_width() }
+
+// A period whose top is no larger than this never joins a run. Visiting its top takes about as long
+// as counting the moves would, just to find out whether joining pays.
 const small_top = 32
 
 // At worst, crediting a move takes about as long as visiting this many entries of the top.
@@ -99,59 +83,6 @@ fn is_worth_joining<S: Owned + Copy + Ordered>(
   earlier = run.last()?.period.from else return false
   later = spans.last()?.period.from else return false
   timeline.moves_between(earlier, later).size <= size / entries_per_move
-}
-
-// Splits a period into spans, and leaves out those when the top was empty.
-fn cutoff_spans<S: Owned + Copy + Ordered>(
-  timeline: Timeline<S>,
-  period: Period,
-  top: Rank,
-) -> List<Span<S>> {
-  claim are_in_order(result) and every span in result {
-    period.from <= span.period.from and span.period.until <= period.until
-  }
-
-  claim every id: Id {
-    micros_admitted(result, timeline, id)
-      == timeline.micros_in_top(id, period.from, period.until, top)
-  }
-
-  var spans = List<Span<S>>(), rest = period
-  while not rest.is_empty() {
-    decreases rest.length().micros()
-    invariant period.from <= rest.from and rest.until == period.until
-    invariant are_in_order(spans) and every span in spans {
-      period.from <= span.period.from and span.period.until <= rest.from
-    }
-
-    invariant every id: Id {
-      micros_admitted(spans, timeline, id)
-        == timeline.micros_in_top(id, period.from, rest.from, top)
-    }
-
-    (steady, standings, edge) = timeline.steady_top(rest, top)
-    prove every id: Id {
-      timeline.micros_in_top(id, period.from, steady.until, top)
-        == timeline.micros_in_top(id, period.from, rest.from, top)
-          + if timeline.is_in_top(id, rest.from, top) { steady.length().micros() } else { 0 }
-    } by {
-      steady_time_adds_up(timeline, id, period.from, rest.from, steady.until, top)
-    }
-
-    proof equal_entries_rank_alike(standings)
-    if edge > 0 {
-      span = Span { period: steady, cutoff: standings.entries.item_at(edge - 1), size: edge }
-      prove every id: Id {
-        span.admits(timeline, id) == timeline.is_in_top(id, rest.from, top)
-      }
-
-      spans.push(span)
-    }
-
-    rest.from = steady.until
-  }
-
-  spans
 }
 
 // Credits each key with the spans in which it was no lower than the cutoff.
