@@ -1,45 +1,47 @@
-# Helpers for the scripts that count a program's calls, with `stet build --profile`. The counts
-# don't depend on the machine. Only a project's own calls are counted, so this moves to a copy of
-# the package, where the script writes its program as count/main.stet.
+# Helpers for the scripts that check a cost by counting calls, with `stet build --profile`. The
+# counts don't depend on the machine. Set `program` to the name of one in test/counted/, and then
+# source this. It moves to a copy of the package, since a profile would affect later builds.
 
 scratch=$(mktemp -d)
 trap 'rm -rf "$scratch"' EXIT
 
-cp -R package.stet rankings.stet src "$scratch"
+cp -R package.stet rankings.stet src test tests "$scratch"
 cd "$scratch"
-mkdir count
 
-# Runs a story and then a call, and leaves each function's count of calls in CALL.calls.
-count() {
-  stet build count/main.stet -o tmp/main --profile -- tmp/main "$1" "$2" > log 2>&1 ||
-    { cat log; exit 1; }
-  mv tmp/main.calls "$2.calls"
-}
+# Patterns for the names of functions. Mend them if you rename those.
+lookups='^series[.]Series[.](steps_by|take_back)$'
+tree_steps='^(sequence|prefix_sums)[.]'
+reads_of_the_past='^(meter|prefix_sums|sequence|series|standings|timeline)[.]'
+moves_made='^timeline[.]Timeline[.]set_score$'
+uses_of_a_series='^series[.]'
 
-# Prints how many calls of the matching functions a run made.
-total() {
-  awk -v functions="$2" '
+# all_calls STORY CALL [PATTERN]
+# Prints how many calls of the matching functions it takes to tell a story and then make a call.
+all_calls() {
+  if [ ! -f "$1.$2.calls" ]; then
+    stet build "test/counted/$program.stet" -o tmp/main --profile -- tmp/main "$1" "$2" \
+      > log 2>&1 || { cat log >&2; exit 1; }
+    mv tmp/main.calls "$1.$2.calls"
+  fi
+
+  awk -v functions="${3:-.}" '
     $2 ~ functions { gsub(",", "", $1); total += $1 }
     END { printf "%d\n", total }
-  ' "$1.calls"
+  ' "$1.$2.calls"
 }
 
-# Prints how many more that is than `nothing` made.
-total_added() { echo $(($(total "$1" "$2") - $(total nothing "$2"))); }
+# calls STORY CALL [PATTERN]
+# Prints how many of those the call adds to its story.
+calls() { echo $(($(all_calls "$@") - $(all_calls "$1" nothing "${3:-.}"))); }
 
-# Expects a call to add at most a percentage of the calls that another one does, in a story.
+# expect_at_most LIMIT COMMAND...
+# Expects a command to print an amount from 1 up to the limit.
 expect_at_most() {
-  ours=$(total_added "$1" .)
-  theirs=$(total_added "$3" .)
-  echo "$story: $1 makes $ours calls, and $3 makes $theirs"
-
-  [ "$ours" -ge 1 ] || { echo "Nothing was counted."; exit 1; }
-  [ $((100 * ours)) -le $((${2%\%} * theirs)) ] || { echo "That's over $2."; exit 1; }
-}
-
-# Counts `nothing` and then each of the calls, in a story.
-count_all() {
-  story=$1
+  limit=$1
   shift
-  for call in nothing "$@"; do count "$story" "$call"; done
+  amount=$("$@")
+  echo "$*: $amount, of at most $limit"
+
+  [ "$amount" -ge 1 ] || { echo "Nothing was counted. Was a function renamed?"; exit 1; }
+  [ "$amount" -le "$limit" ] || { echo "That's too many."; exit 1; }
 }

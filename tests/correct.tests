@@ -187,7 +187,7 @@ test "a correction can cover all of time" {
   expect page(chart, last_moment) == "1 ann 2"
 }
 
-// test/lookups.sh counts the work that this takes.
+// test/correct.sh counts the work that this takes.
 test "a hundred corrections near the end of a long past take effect together" {
   var chart = Ranking<Int>.new(:competition)
   chart.record(hour(0), List.filled_by(1000, i => Change<Int>.set(i + 1, i + 1)))

@@ -38,7 +38,7 @@ test "a large tie that keeps crossing the edge of the top is credited in full" {
   expect tenures[1..].all(tied => tied.time == 1500h)
 }
 
-// test/lookups.sh counts the work that these questions take.
+// test/far_changes.sh counts the work that these questions take.
 test "a long run of changes at the bottom leaves the top as it was" {
   var chart = Ranking<Int>.new(:competition)
   chart.record(hour(0), List.filled_by(1000, i => Change<Int>.set(i + 1, i + 1)))
