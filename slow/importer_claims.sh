@@ -5,15 +5,7 @@
 # this fails if one of them only passes here by a saved search, or only for some types of score.
 # Run it from the package's folder.
 set -eu
-
-package=$PWD
-scratch=$(mktemp -d)
-trap 'rm -rf "$scratch"' EXIT
-
-stet new "$scratch/app" tool empty
-cd "$scratch/app"
-stet add "$package" local/rankings
-rm -f src/main.tests
+. test/importing.sh
 
 cat > src/main.stet <<'END'
 import local/rankings { Correction, Period, Ranking }

@@ -4,15 +4,7 @@
 # An importer has to prove each `proved require` on a `pub` function, even a private module's, for
 # its own types. That fails for floats, and then its program can't be released.
 set -eu
-
-package=$PWD
-scratch=$(mktemp -d)
-trap 'rm -rf "$scratch"' EXIT
-
-stet new "$scratch/app" tool empty
-cd "$scratch/app"
-stet add "$package" local/rankings
-rm -f src/main.tests
+. test/importing.sh
 
 cat > src/main.stet <<'END'
 import local/rankings { Change, Correction, Period, Ranking, Refusal }
