@@ -11,12 +11,14 @@ import ./story { Story, arguments }
 // top. The lean story leaves out the removals.
 fn replaced(is_lean: Bool, gap: Duration) -> Ranking<Int> {
   var chart = Ranking<Int>.new(:competition)
-  var scores = List.filled_by(2000, key => Change<Int>.set(key, key))
+  scores = List.filled_by(2000, key => Change<Int>.set(key, key))
   removals = List.filled_by(if is_lean { 0 } else { 2000 }, key => Change<Int>.remove(key))
   chart.record(hour(0), scores)
+
+  var changes = removals + scores
   for n in 1..=200 {
-    scores[n] = :set(n, -n)
-    chart.record(hour(0) + n * gap, removals + scores)
+    changes[removals.size + n] = :set(n, -n)
+    chart.record(hour(0) + n * gap, changes)
   }
 
   chart
@@ -41,7 +43,7 @@ fn drawn(is_lean: Bool) -> Ranking<Int> {
   var scores = List.filled_by(1000, key => Change<Int>.set(key, key))
   chart.record(hour(0), scores)
   for n in 1..=300 {
-    var guests = List<Change<Int>>()
+    var restoring = List<Change<Int>>()
     for _ in 0..if is_lean { 0 } else { 1 + rng.below(3) } {
       chart.record(
         hour(n),
@@ -50,14 +52,15 @@ fn drawn(is_lean: Bool) -> Ranking<Int> {
           1 => Change<Int>.set(rng.below(1000), rng.below(2000))
           else => {
             guest = 1000 + rng.below(1_000_000)
-            guests.push(:remove(guest))
+            restoring.push(:remove(guest))
             Change<Int>.set(guest, rng.below(2000))
           }
         }),
       )
     }
 
-    chart.record(hour(n), guests + scores)
+    restoring.extend(scores)
+    chart.record(hour(n), restoring)
     scores[n] = :set(n, -n)
     chart.record(hour(n), [scores[n]])
   }
