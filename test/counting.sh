@@ -1,11 +1,11 @@
 # Helpers for the scripts that check a cost by counting calls, with `stet build --profile`. The
-# counts don't depend on the machine. Set `program` to the name of one in test/counted/, and then
+# counts don't depend on the machine. Set `program` to the name of one in tests/counted/, and then
 # source this. It moves to a copy of the package, since a profile would affect later builds.
 
 scratch=$(mktemp -d)
 trap 'rm -rf "$scratch"' EXIT
 
-cp -R package.stet rankings.stet src test tests "$scratch"
+cp -R package.stet rankings.stet src tests "$scratch"
 cd "$scratch"
 
 # Patterns for the names of functions. Mend them if you rename those.
@@ -19,7 +19,7 @@ uses_of_a_series='^series[.]'
 # Prints how many calls of the matching functions it takes to tell a story and then make a call.
 all_calls() {
   if [ ! -f "$1.$2.calls" ]; then
-    stet build "test/counted/$program.stet" -o tmp/main --profile -- tmp/main "$1" "$2" \
+    stet build "tests/counted/$program.stet" -o tmp/main --profile -- tmp/main "$1" "$2" \
       > log 2>&1 || { cat log >&2; exit 1; }
     mv tmp/main.calls "$1.$2.calls"
   fi
