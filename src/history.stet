@@ -71,12 +71,12 @@ pub fn stays<S: Owned + Copy + Ordered>(
   // A key can leave without disturbing the top, and a scan of the top would then run on through its
   // absence. So this scans a stretch at a time, and each ends soon after the key leaves.
   var found = List<Period>(), rest = period
-  while timeline.skip_absence(id, rest) is some((ahead, _)) {
+  while not rest.is_empty() {
     decreases rest.length().micros()
     invariant period.from <= rest.from and rest.until == period.until
     invariant are_stays(found, timeline, id, period.from, rest.from, top)
 
-    stretch = timeline.until_soon_after_leaving(id, ahead)
+    stretch = timeline.until_soon_after_leaving(id, rest)
     add_stays_in(edit found, timeline, id, stretch, top)
     rest.from = stretch.until
   }

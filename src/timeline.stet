@@ -266,7 +266,7 @@ pub fn Timeline.steady_top(self, period: Period, top: Rank) -> (Period, read Sta
 
 // Returns the rest of a period from the first moment at which a key is present, and its entry at
 // that moment. Returns none if it's absent throughout.
-internal fn Timeline.skip_absence(self, id: Id, period: Period) -> (Period, Entry<S>)? {
+internal fn Timeline.skip_absence(self, id: Id, period: Period) -> (Period, read Entry<S>)? {
   proved require id < @careers.size
   claim if result is some((rest, entry)) {
     period.from <= rest.from < rest.until == period.until and @entry_at(id, rest.from) == entry
